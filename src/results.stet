@@ -1,0 +1,61 @@
+// What happened to each test, and what to call it.
+
+pub type Outcome = passed | failed | crashed | hung
+
+// One run of a test that began.
+pub data Attempt {
+  outcome: Outcome,
+  time: Duration,
+  reason: Text? = none,  // How the child ended, if it did so during the test.
+  output: Text = "",
+}
+
+pub type Verdict = passed | failed | flaky | unrun
+
+pub type History { pub readonly name: Text, pub readonly attempts: List<Attempt> = [] }
+  // Nothing follows a pass.
+  claim every at in 0..@attempts.size - 1 { @attempts[at].outcome is not :passed }
+
+pub fn History.new(name: Str) -> History { History { name } }
+
+pub fn History.has_passed(self) -> Bool {
+  claim result == @attempts.any(attempt => attempt.outcome is :passed)
+
+  @attempts.last() is some(last) and last.outcome is :passed
+}
+
+// Whether the test is still owed a run, when each may be retried this many times.
+pub fn History.is_due(self, retries: Size) -> Bool {
+  claim if @attempts.is_empty() { result }
+  claim result
+    == (@attempts.size < 1 + retries and @attempts.all(attempt => attempt.outcome is not :passed))
+
+  not @has_passed() and @attempts.size <= retries
+}
+
+pub fn History.add(edit self, take attempt: Attempt) {
+  require not @has_passed()
+  claim @attempts == old @attempts + [old attempt] and @name == old @name
+
+  @attempts.push(attempt)
+}
+
+pub fn History.verdict(self) -> Verdict {
+  spec ever_passed = @attempts.any(attempt => attempt.outcome is :passed)
+  spec ever_failed = @attempts.any(attempt => attempt.outcome is not :passed)
+  claim (result is :passed) == (ever_passed and not ever_failed)
+  claim (result is :flaky) == (ever_passed and ever_failed)
+  claim (result is :failed) == (ever_failed and not ever_passed)
+  claim (result is :unrun) == @attempts.is_empty()
+
+  if @attempts.is_empty() { return :unrun }
+  if not @has_passed() { return :failed }
+  if @attempts.size == 1 { :passed } else { :flaky }
+}
+
+pub fn is_success(histories: [History]) -> Bool {
+  // A suite is never green while one of its tests has yet to pass, nor red once they all have.
+  claim result == histories.all(history => history.has_passed())
+
+  histories.all(history => history.verdict() is :passed | :flaky)
+}
