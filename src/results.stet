@@ -12,11 +12,17 @@ pub data Attempt {
 
 pub type Verdict = passed | failed | flaky | unrun
 
-pub type History { pub readonly name: Text, pub readonly attempts: List<Attempt> = [] }
+pub type History {
+  pub readonly name: Text,
+  pub readonly attempts: List<Attempt> = [],
+  pub readonly is_bystander: Bool = false,  // Its batch lost a child before this test had begun.
+}
   // Nothing follows a pass.
   claim every at in 0..@attempts.size - 1 { @attempts[at].outcome is not :passed }
 
 pub fn History.new(name: Str) -> History { History { name } }
+
+pub fn History.has_run(self) -> Bool { not @attempts.is_empty() }
 
 pub fn History.has_passed(self) -> Bool {
   claim result == @attempts.any(attempt => attempt.outcome is :passed)
@@ -38,6 +44,11 @@ pub fn History.add(edit self, take attempt: Attempt) {
   claim @attempts == old @attempts + [old attempt] and @name == old @name
 
   @attempts.push(attempt)
+}
+
+// The child of this test's batch crashed or hung while the test was waiting.
+pub fn History.note_lost_child(edit self) {
+  if not @has_run() { @is_bystander = true }
 }
 
 pub fn History.verdict(self) -> Verdict {

@@ -1,0 +1,116 @@
+// Decides what each worker does next, and which test pays when a child is lost. A worker has one
+// child process at a time, and a child is told of one test at a time. So the rest of its batch can
+// go to another worker at any moment, with no risk that both run the same test.
+import ./backlog { Backlog, TestId }
+import ./results { Attempt, History }
+
+// A false start is a child that ends without beginning any test. It costs no test a retry, so only
+// this limit keeps a broken command from being started forever.
+const max_false_starts = 3
+
+pub data Test { name: Text, expected_time: Duration }
+
+pub type ChildState =
+  | absent
+  | starting(TestId)  // A new child has yet to begin its first test.
+  | offered(TestId)   // It has yet to begin a later test.
+  | running(TestId)
+  | ready    // It has finished a test, and can take another.
+  | spent    // It has finished a retry, which gets a child to itself.
+  | leaving  // It has been told that there are no more tests.
+
+pub type Order = start_child(TestId) | send(TestId) | dismiss
+
+data Worker { child: ChildState = :absent, false_starts_in_a_row: Size = 0 }
+
+pub type Schedule {
+  pub readonly histories: List<History>,  // By test.
+  retries: Size,
+  backlog: Backlog,
+  workers: List<Worker>,
+}
+
+pub fn Schedule.new(tests: [Test], worker_count: Size, retries: Size) -> Schedule {
+  require worker_count > 0
+
+  Schedule {
+    histories: tests.map(listed => History(listed.name)),
+    retries,
+    backlog: Backlog.deal(tests.map(listed => listed.expected_time), worker_count),
+    workers: List.filled(worker_count, Worker {}),
+  }
+}
+
+pub fn Schedule.worker_count(self) -> Size { @workers.size }
+
+pub fn Schedule.child_of(self, worker: Size) -> ChildState { @workers[worker].child }
+
+pub fn Schedule.has_given_up(self, worker: Size) -> Bool {
+  @workers[worker].false_starts_in_a_row >= max_false_starts
+}
+
+// Returns what the worker has to do now, if anything, and takes it as done.
+pub fn Schedule.next_order(edit self, worker: Size) -> Order? {
+  match @child_of(worker) {
+    :absent => {
+      if @has_given_up(worker) { return none }
+      id = try @backlog.take_for(worker)
+      @workers[worker].child = :starting(id)
+      return :start_child(id)
+    }
+    :ready => if @backlog.take_for(worker) is some(id) {
+      if not @histories[id].has_run() {
+        @workers[worker].child = :offered(id)
+        return :send(id)
+      }
+
+      @backlog.put_first(worker, id)  // A retry has to wait for a new child.
+    }
+    :spent => {}
+    :starting(_) | :offered(_) | :running(_) | :leaving => return none
+  }
+
+  @workers[worker].child = :leaving
+  :dismiss
+}
+
+// The worker's child says that it has begun the test that it was sent.
+pub fn Schedule.begin(edit self, worker: Size) {
+  :starting(id) | :offered(id) = @child_of(worker) else panic("a test was sent")
+  @workers[worker] = Worker { child: :running(id), false_starts_in_a_row: 0 }
+}
+
+// The worker's running test has ended. A retry goes to the front of the line, so that a long one
+// doesn't hold up the end of the run.
+pub fn Schedule.finish(edit self, worker: Size, take attempt: Attempt) {
+  :running(id) = @child_of(worker) else panic("a test is running")
+  @workers[worker].child = if @histories[id].has_run() { :spent } else { :ready }
+  @histories[id].add(attempt)
+  if @histories[id].is_due(@retries) { @backlog.put_first(worker, id) }
+}
+
+// The worker's child is gone. If it was running a test, `finish` that first.
+pub fn Schedule.end_child(edit self, worker: Size) {
+  match @child_of(worker) {
+    :starting(id) => {
+      // This test may be what keeps a child from starting, so it mustn't block the others.
+      @backlog.postpone(id)
+      @workers[worker].false_starts_in_a_row += 1
+      @histories[id].note_lost_child()
+      mark_bystanders(edit @histories, @backlog.batch_of(worker))
+    }
+    :offered(id) => {
+      @backlog.put_first(worker, id)
+      mark_bystanders(edit @histories, @backlog.batch_of(worker))
+    }
+    :ready => mark_bystanders(edit @histories, @backlog.batch_of(worker))
+    :spent | :leaving => {}
+    :absent | :running(_) => panic("there is a child, and it has no test running")
+  }
+
+  @workers[worker].child = :absent
+}
+
+fn mark_bystanders(edit histories: [History], batch: Deque<TestId>) {
+  for id in batch { histories[id].note_lost_child() }
+}
