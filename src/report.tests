@@ -1,0 +1,42 @@
+fn history_of(name: Str, attempts: [Attempt]) -> History {
+  var history = History(name)
+  for attempt in attempts { history.add(attempt) }
+  history
+}
+
+fn sample() -> Report {
+  pass = Attempt { outcome: :passed, time: 12ms }
+  crash = Attempt { outcome: :crashed, time: 2s, reason: "exited with code 3", output: "oh\nno\n" }
+  var waiting = History("d")
+  waiting.note_lost_child()
+  Report([
+    history_of("a", [pass]),
+    history_of("b", [crash, pass]),
+    history_of("c", [Attempt { outcome: :failed, time: 1ms }]),
+    waiting,
+  ])
+}
+
+test "the text shows each verdict, and both attempts of a flaky test" {
+  expect sample().to_text() == """
+    passed  a  (12ms)
+    flaky   b
+      attempt 1 crashed after 2s: the child exited with code 3
+        | oh
+        | no
+      attempt 2 passed after 12ms
+    failed  c
+      attempt 1 failed after 1ms
+    unrun   d  [bystander]
+
+    4 tests: 1 passed, 1 failed, 1 flaky, 1 unrun (1 bystander)
+
+    """
+}
+
+test "no name or output can add an entry, or control the terminal" (name: Text, output: Text) {
+  attempt = Attempt { outcome: :failed, time: 1s, output: "{output}\npassed  x\r\u{1b}[2J" }
+  text = Report([history_of(name, [attempt])]).to_text()
+  expect text.lines().count(line => not line.starts_with(" ")) == 3
+  expect not text.has(27) and not text.has('\r')
+}
