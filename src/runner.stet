@@ -1,0 +1,148 @@
+// Carries out a schedule with real children. One loop owns them all, and waits for all at once.
+import children { Children }
+import exec
+import io
+import printf
+import system
+import tasks
+import ./backlog { TestId }
+import ./progress { Message, Transcript }
+import ./results { Attempt, History, Outcome }
+import ./schedule { Schedule }
+
+// What is known of a worker's child.
+data Watch {
+  transcript: Transcript,
+  since: MonotonicTime,  // When it was last given an order, or began its test.
+}
+
+type Runner {
+  schedule: Schedule,
+  command: Command,
+  children: Children<Size>,  // By worker.
+  watches: List<Watch>,      // By worker.
+}
+
+// Runs tests until none is left that a worker will take.
+pub fn run(take schedule: Schedule, take command: Command) -> List<History> {
+  longest_name = schedule.histories.map(history => history.name.size).max() else return []
+  watch = Watch { transcript: Transcript(longest_name), since: Clock.monotonic() }
+  watches = List.filled(schedule.worker_count(), watch)
+  var runner = Runner { schedule, command, children: Children<Size>.new(system.no_limit), watches }
+  loop {
+    runner.give_orders()
+    if runner.children.is_empty() { break }
+    runner.await_news()
+  }
+
+  runner.schedule.histories
+}
+
+fn Runner.name_of(self, id: TestId) -> Str { @schedule.histories[id].name }
+
+fn Runner.give_orders(edit self) {
+  for worker in 0..@watches.size {
+    order = @schedule.next_order(worker) else continue
+    match order {
+      :start_child(id) => {
+        @start_child(worker)
+        @send(worker, id)
+      }
+      :send(id) => @send(worker, id)
+      :dismiss => @children.close(worker)
+    }
+
+    @watches[worker].since = Clock.monotonic()
+  }
+}
+
+fn Runner.start_child(edit self, worker: Size) {
+  options = exec.Start {
+    input: :pipe,
+    output: :pipe,
+    error: :same_as_output,  // One pipe keeps a test's errors in order with the messages.
+    group: :tree(0s),        // Whatever a child leaves running would be in the way of a retry.
+  }
+
+  if not @children.add(worker, exec.start(@command, options)) {
+    panic("a worker has one child at a time")
+  }
+}
+
+fn Runner.send(edit self, worker: Size, id: TestId) {
+  // If the child has stopped reading, it never begins the test, which goes back in line.
+  _ = @children.send(worker, "{@name_of(id)}\n")
+}
+
+fn Runner.await_news(edit self) {
+  @children.wait()
+  now = Clock.monotonic()
+  while @children.next() is some(event) {
+    match event {
+      :output(worker, chunk) => @on_output(worker, chunk, now)
+      :exited(worker, ending) => @on_exit(worker, ending.status, now)
+      :error(_, _) | :writable(_) => panic("there's no pipe for errors, and no limit on input")
+    }
+  }
+}
+
+fn Watch.elapsed(self, now: MonotonicTime) -> Duration { (now - @since).round_down(1ms) }
+
+fn Runner.on_output(edit self, worker: Size, chunk: [u8], now: MonotonicTime) {
+  @watches[worker].transcript.add(chunk)
+  while @watches[worker].transcript.next_message() is some(message) {
+    @on_message(worker, message, now)
+  }
+}
+
+fn Runner.on_message(edit self, worker: Size, message: Message, now: MonotonicTime) {
+  match (@schedule.child_of(worker), message.kind) {
+    (:starting(id) | :offered(id), :started) if message.test_name == @name_of(id) => {
+      @schedule.begin(worker)
+      @watches[worker].since = now
+    }
+    (:running(id), :passed | :failed) if message.test_name == @name_of(id) => {
+      outcome: Outcome = if message.kind is :passed { :passed } else { :failed }
+      is_clean_pass = outcome is :passed and not @schedule.histories[id].has_run()
+      output = if is_clean_pass { "" } else { message.output }
+      @schedule.finish(worker, Attempt { outcome, time: @watches[worker].elapsed(now), output })
+    }
+    else => {}
+  }
+}
+
+fn Runner.on_exit(edit self, worker: Size, status: exec.ExitStatus, now: MonotonicTime) {
+  output = @watches[worker].transcript.take_rest()
+  reason = describe(status)
+  match @schedule.child_of(worker) {
+    :running(_) => {
+      time = @watches[worker].elapsed(now)
+      @schedule.finish(worker, Attempt { outcome: :crashed, time, reason, output })
+    }
+    :starting(id) | :offered(id) => warn("before it began {@name_of(id)}, a child {reason}", output)
+    :ready | :spent | :leaving => if status is not :exited(0) {
+      warn("after its last test, a child {reason}", output)
+    }
+    :absent => panic("only a child can exit")
+  }
+
+  @schedule.end_child(worker)
+}
+
+// Finishes the sentence "The child …".
+fn describe(status: exec.ExitStatus) -> Text {
+  match status {
+    :exited(code) => "exited with code {code}"
+    :killed(signal) => "was killed by signal {signal}"
+    :not_runnable => "couldn't be run"
+    :failed(cause) => "couldn't be started: {cause}"
+    :needs_terminal => "tried to use the terminal"
+    :timed_out | :too_large | :canceled => "was stopped"
+  }
+}
+
+// Tells of trouble that's no test's fault, and so has no place in the report.
+fn warn(message: Str, output: Str) {
+  io.print_error("testdeal: {printf.replace_control_chars(message)}")
+  for line in output.lines() { io.print_error("    | {line}") }
+}
