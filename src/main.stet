@@ -17,15 +17,17 @@ const exit_bad_input = 2
 const exit_not_written = 3
 
 type JobCount = Size where it >= 1, "has to be at least 1"
+type Timeout = Duration where it > 0s, "has to be more than 0s"
 
 // Runs a test suite in several copies of PROGRAM at once. For each NAME that PROGRAM reads from its
 // input, it prints "##testdeal start NAME", runs that test, and prints "##testdeal pass NAME" or
 // "##testdeal fail NAME".
 data Options {
-  tests: cli.FileOrDash,  // the tests' names, one on each line, or - for standard input
-  jobs: JobCount?,        // how many children to run at once (default: one for each CPU)
-  retries: Size = 1,      // how often to retry a test that fails, crashes or hangs
-  durations: cli.File?,   // where running times are kept (default: test-durations.json)
+  tests: cli.FileOrDash,   // the tests' names, one on each line, or - for standard input
+  jobs: JobCount?,         // how many children to run at once (default: one for each CPU)
+  retries: Size = 1,       // how often to retry a test that fails, crashes or hangs
+  timeout: Timeout = 10m,  // how long a test may take before it counts as hung
+  durations: cli.File?,    // where running times are kept (default: test-durations.json)
   program: cli.Setting,
   arguments: cli.Rest,
 }
@@ -82,5 +84,5 @@ fn main() -> u8 {
     return complain(exit_bad_input, "can't run {options.program.text()}: {e}")
   }
 
-  conclude(options, runner.run(schedule, command))
+  conclude(options, runner.run(schedule, command, options.timeout))
 }

@@ -1,6 +1,9 @@
 // These tests run the real main on a simulated machine, with simulated children.
+import exec { Script }
 import tasks
 import server/scenarios { CommandResult, read_file, run_command, write_file }
+
+with scenarios
 
 fn say(line: Str) { io.write_stdout("{line}\n") }
 
@@ -19,6 +22,7 @@ fn serve_tests() -> u8 {
     say("try {attempt}")
     match words[1 + attempt] {
       "crash" => return 3
+      "hang" => _ = tasks.sleep(forever)
       "pass-and-crash" => {
         say("##testdeal pass {name}")
         _ = tasks.sleep(1s)
@@ -56,7 +60,7 @@ fn time_of(arguments: Str) -> Duration {
 }
 
 // The odd milliseconds are what the simulated machine takes for each write, and for an exit.
-test "real failures, flaky tests and bystanders are told apart" with scenarios {
+test "real failures, flaky tests and bystanders are told apart" {
   with_suite(["a 1s pass", "b 1s fail pass", "c 2s crash crash", "d 1s fail pass"], () => {
     expect run_command("-j1 -t list suite") == CommandResult {
       exit_code: 1,
@@ -87,7 +91,7 @@ test "real failures, flaky tests and bystanders are told apart" with scenarios {
   })
 }
 
-test "--retries sets how many more attempts a test gets" with scenarios {
+test "--retries sets how many more attempts a test gets" {
   (retries, exit_code, attempts) = each((0, 1, "a1"), (1, 1, "a1 a1"), (9, 0, "a1 a1 a1"))
   with_suite(["a 1s fail crash pass"], () => {
     expect run_command("--retries {retries} -t list suite").exit_code == exit_code
@@ -95,7 +99,7 @@ test "--retries sets how many more attempts a test gets" with scenarios {
   })
 }
 
-test "a crash between tests is blamed on neither" with scenarios {
+test "a crash between tests is blamed on neither" {
   with_suite(["a 1s pass-and-crash", "b 1s pass-and-crash"], () => {
     ran = run_command("-j1 --retries 0 -t list suite")
     expect ran.exit_code == 0 and began() == "a1 b1"
@@ -106,21 +110,21 @@ test "a crash between tests is blamed on neither" with scenarios {
   })
 }
 
-test "an idle worker takes the tests that wait behind a slow one" with scenarios {
+test "an idle worker takes the tests that wait behind a slow one" {
   with_suite(["a 10s pass", "b 1s pass", "c 1s pass", "d 1s pass", "e 1s pass"], () => {
     expect time_of("-j2 -t list suite") == 10s
     expect began().ends_with("d2 c3 e4")
   })
 }
 
-test "the saved durations make the next run start its long test first" with scenarios {
+test "the saved durations make the next run start its long test first" {
   with_suite(["a 5s pass pass", "b 5s pass pass", "c 10s pass pass"], () => {
     expect time_of("-j2 -t list suite") == 15s
     expect time_of("-j2 -t list suite") == 10s
   })
 }
 
-test "a command that never begins a test leaves them all unrun, and shows why" with scenarios {
+test "a command that never begins a test leaves them all unrun, and shows why" {
   with_suite(["a", "b"], () => {
     ran = run_command("-j2 -t list broken")
     expect ran.exit_code == 1
@@ -129,12 +133,13 @@ test "a command that never begins a test leaves them all unrun, and shows why" w
   })
 }
 
-test "input that can't be used is refused before any test runs" with scenarios {
+test "input that can't be used is refused before any test runs" {
   with_suite(["a 1s pass"], () => {
     write_file("damaged", `{"milliseconds": {"a": -1}}`)
     for arguments in [
       "-j0 -t list suite",
       "-t list",
+      "--timeout 0s -t list suite",
       "-t gone suite",
       "--durations damaged -t list suite",
     ] {
@@ -146,5 +151,76 @@ test "input that can't be used is refused before any test runs" with scenarios {
     expect run_command("-t - suite", input: [255])
       == CommandResult { exit_code: 2, stderr: "testdeal: the test list isn't UTF-8\n" }
     expect began() == ""
+  })
+}
+
+test "a test that hangs is stopped and retried alone, and each test has its own time" {
+  with_suite(["a 4s pass", "b 4s pass", "c 1s hang pass", "d 1s pass"], () => {
+    ran = run_command("-j1 --timeout 5s -t list suite")
+    expect ran.exit_code == 0 and began() == "a1 b2 c3 c1 d1"
+    expect ran.stdout.contains("flaky   c 1s hang pass\n  attempt 1 hung after 5")
+    expect ran.stdout.ends_with("3 passed, 0 failed, 1 flaky, 0 unrun (1 bystander)\n")
+  })
+}
+
+// Runs the one test "a", with no retries, in a child that follows the script.
+fn with_script(script: Script, check: fn(CommandResult)) {
+  with_suite(["a"], () => {
+    Exec.register("scripted", script)
+    check(run_command("--timeout 5s --retries 0 -t list scripted"))
+  })
+}
+
+test "chatter doesn't put off a timeout, and a pass that comes after it doesn't count" {
+  script = Script {
+    steps: [
+      :stdout("##testdeal start a\n"),
+      :sleep(4s),
+      :stdout("busy\n"),
+      :sleep(2s),
+      :stdout("##testdeal pass a\n"),
+      :sleep(1h),
+    ],
+    ignores_signals: true,
+  }
+
+  with_script(script, ran => {
+    expect ran.stdout.starts_with("failed  a\n  attempt 1 hung after 7")
+    expect ran.stdout.contains("no progress for 5s\n    | busy\n    | ##testdeal pass a\n")
+  })
+}
+
+test "a child that hangs before its first test leaves it unrun" {
+  with_script(Script { steps: [:sleep(1h)] }, ran => {
+    expect ran.stdout.starts_with("unrun   a")
+    expect ran.stderr == "testdeal: before it began a, a child made no progress for 5s\n".repeat(3)
+  })
+}
+
+test "a child that won't exit is stopped, and its results stand" {
+  with_script(
+    Script { steps: [:stdout("##testdeal start a\n##testdeal pass a\n"), :sleep(1h)] },
+    ran => {
+      expect ran.exit_code == 0
+      expect ran.stderr == "testdeal: after its last test, a child made no progress for 5s\n"
+    },
+  )
+}
+
+test "only a test's own start and pass make it passed" {
+  (output, verdict, reason) = each(
+    ("##testdeal start a\n", "failed", "exited with code 0"),
+    (
+      "##testdeal start a\nhm\n##testdeal pass b\n",
+      "failed",
+      "said \"pass b\" out of turn\n    | hm",
+    ),
+    ("##testdeal start b\n##testdeal pass a\n", "unrun", "said \"start b\" out of turn"),
+    ("##testdeal pass a\n", "unrun", "said \"pass a\" out of turn"),
+  )
+
+  with_script(Script { steps: [:stdout(output)] }, ran => {
+    expect ran.exit_code == 1 and ran.stdout.starts_with(verdict)
+    expect (ran.stdout + ran.stderr).contains(reason)
   })
 }

@@ -10,25 +10,41 @@ import ./progress { Message, Transcript }
 import ./results { Attempt, History, Outcome }
 import ./schedule { Schedule }
 
+// How long a child has between SIGTERM and SIGKILL, to clean up or to print where it's stuck.
+const grace = 2s
+
+// Why the runner is stopping a child. `outcome` goes to the test that it's running, if any.
+data Fault { outcome: Outcome, reason: Text, earlier_output: Text = "" }
+
 // What is known of a worker's child.
 data Watch {
   transcript: Transcript,
   since: MonotonicTime,  // When it was last given an order, or began its test.
+  fault: Fault? = none,
 }
 
 type Runner {
   schedule: Schedule,
   command: Command,
+  timeout: Duration,
   children: Children<Size>,  // By worker.
   watches: List<Watch>,      // By worker.
 }
 
-// Runs tests until none is left that a worker will take.
-pub fn run(take schedule: Schedule, take command: Command) -> List<History> {
+// Runs tests until none is left that a worker will take. A child gets `timeout` to begin a test, as
+// long again to finish it, and as long to exit once it's dismissed.
+pub fn run(take schedule: Schedule, take command: Command, timeout: Duration) -> List<History> {
   longest_name = schedule.histories.map(history => history.name.size).max() else return []
   watch = Watch { transcript: Transcript(longest_name), since: Clock.monotonic() }
   watches = List.filled(schedule.worker_count(), watch)
-  var runner = Runner { schedule, command, children: Children<Size>.new(system.no_limit), watches }
+  var runner = Runner {
+    schedule,
+    command,
+    timeout,
+    children: Children<Size>.new(system.no_limit),
+    watches,
+  }
+
   loop {
     runner.give_orders()
     if runner.children.is_empty() { break }
@@ -42,6 +58,7 @@ fn Runner.name_of(self, id: TestId) -> Str { @schedule.histories[id].name }
 
 fn Runner.give_orders(edit self) {
   for worker in 0..@watches.size {
+    if @watches[worker].fault is not none { continue }
     order = @schedule.next_order(worker) else continue
     match order {
       :start_child(id) => {
@@ -64,7 +81,7 @@ fn Runner.start_child(edit self, worker: Size) {
     group: :tree(0s),        // Whatever a child leaves running would be in the way of a retry.
   }
 
-  if not @children.add(worker, exec.start(@command, options)) {
+  if not @children.add(worker, exec.start(@command, options), stop: exec.StopOptions { grace }) {
     panic("a worker has one child at a time")
   }
 }
@@ -74,8 +91,26 @@ fn Runner.send(edit self, worker: Size, id: TestId) {
   _ = @children.send(worker, "{@name_of(id)}\n")
 }
 
+// When the worker's child will count as hung. Output alone doesn't put that off.
+fn Runner.deadline(self, worker: Size) -> MonotonicTime? {
+  if @schedule.child_of(worker) is :absent or @watches[worker].fault is not none { return none }
+  @watches[worker].since + @timeout
+}
+
+fn Runner.time_to_next_deadline(self) -> Duration {
+  now = Clock.monotonic()
+  var shortest = forever
+  for worker in 0..@watches.size {
+    if @deadline(worker) is some(deadline) { shortest = min(shortest, deadline - now) }
+  }
+
+  max(shortest, 0s)
+}
+
 fn Runner.await_news(edit self) {
-  @children.wait()
+  tasks.limit_waits(@time_to_next_deadline(), () => @children.wait())
+
+  // The clock is read only once, so that no child is blamed for time in which nobody listened.
   now = Clock.monotonic()
   while @children.next() is some(event) {
     match event {
@@ -84,13 +119,27 @@ fn Runner.await_news(edit self) {
       :error(_, _) | :writable(_) => panic("there's no pipe for errors, and no limit on input")
     }
   }
+
+  for worker in 0..@watches.size {
+    if @deadline(worker) is some(deadline) and deadline <= now {
+      @stop(worker, Fault { outcome: :hung, reason: "made no progress for {@timeout}" })
+    }
+  }
+}
+
+fn Runner.stop(edit self, worker: Size, take fault: Fault) {
+  @watches[worker].fault = fault
+  @children.stop(worker)
 }
 
 fn Watch.elapsed(self, now: MonotonicTime) -> Duration { (now - @since).round_down(1ms) }
 
 fn Runner.on_output(edit self, worker: Size, chunk: [u8], now: MonotonicTime) {
   @watches[worker].transcript.add(chunk)
-  while @watches[worker].transcript.next_message() is some(message) {
+
+  // Once a child is being stopped, whatever it says is only output.
+  while @watches[worker].fault is none {
+    message = @watches[worker].transcript.next_message() else break
     @on_message(worker, message, now)
   }
 }
@@ -107,20 +156,26 @@ fn Runner.on_message(edit self, worker: Size, message: Message, now: MonotonicTi
       output = if is_clean_pass { "" } else { message.output }
       @schedule.finish(worker, Attempt { outcome, time: @watches[worker].elapsed(now), output })
     }
-    else => {}
+    else => {
+      reason = "said \"{message.kind.word} {message.test_name}\" out of turn"
+      @stop(worker, Fault { outcome: :crashed, reason, earlier_output: message.output })
+    }
   }
 }
 
 fn Runner.on_exit(edit self, worker: Size, status: exec.ExitStatus, now: MonotonicTime) {
-  output = @watches[worker].transcript.take_rest()
-  reason = describe(status)
+  fault = @watches[worker].fault.take()
+  is_clean_exit = fault is none and status is :exited(0)
+  cause = fault else Fault { outcome: :crashed, reason: describe(status) }
+  Fault { outcome, reason, earlier_output } = take cause
+  output = earlier_output + @watches[worker].transcript.take_rest()
   match @schedule.child_of(worker) {
     :running(_) => {
       time = @watches[worker].elapsed(now)
-      @schedule.finish(worker, Attempt { outcome: :crashed, time, reason, output })
+      @schedule.finish(worker, Attempt { outcome, time, reason, output })
     }
     :starting(id) | :offered(id) => warn("before it began {@name_of(id)}, a child {reason}", output)
-    :ready | :spent | :leaving => if status is not :exited(0) {
+    :ready | :spent | :leaving => if not is_clean_exit {
       warn("after its last test, a child {reason}", output)
     }
     :absent => panic("only a child can exit")
