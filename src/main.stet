@@ -3,6 +3,7 @@ import cli
 import error
 import exec
 import io
+import sockets
 import system
 import unix
 import ./durations
@@ -15,6 +16,9 @@ import ./test_list
 const exit_tests_failed = 1
 const exit_bad_input = 2
 const exit_not_written = 3
+
+// After a signal, this is ample time for the runner to stop its children.
+const shutdown_time = 30s
 
 type JobCount = Size where it >= 1, "has to be at least 1"
 type Timeout = Duration where it > 0s, "has to be more than 0s"
@@ -84,5 +88,13 @@ fn main() -> u8 {
     return complain(exit_bad_input, "can't run {options.program.text()}: {e}")
   }
 
-  conclude(options, runner.run(schedule, command, options.timeout))
+  (histories, received) = sockets.until_signal([:int, :term, :hup], shutdown_time, () => {
+    runner.run(schedule, command, options.timeout)
+  })
+
+  exit_code = conclude(options, histories)
+
+  // Shells expect a program to end by the signal that it received.
+  if received is some(signal) { Signals.exit_with_signal(signal) }
+  exit_code
 }

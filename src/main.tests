@@ -1,7 +1,8 @@
 // These tests run the real main on a simulated machine, with simulated children.
 import exec { Script }
+import json
 import tasks
-import server/scenarios { CommandResult, read_file, run_command, write_file }
+import server/scenarios { CommandResult, read_file, run_command, start_command, write_file }
 
 with scenarios
 
@@ -52,6 +53,11 @@ fn with_suite(tests: [Str], scene: fn()) {
 }
 
 fn began() -> Text { (read_file("began") else "").lines().join(" ") }
+
+fn saved_names() -> List<Text> {
+  saved = read_file("test-durations.json") else return []
+  json.decode_saved<durations.Durations>(saved).milliseconds.keys().sorted()
+}
 
 fn time_of(arguments: Str) -> Duration {
   start = Clock.monotonic()
@@ -222,5 +228,26 @@ test "only a test's own start and pass make it passed" {
   with_script(Script { steps: [:stdout(output)] }, ran => {
     expect ran.exit_code == 1 and ran.stdout.starts_with(verdict)
     expect (ran.stdout + ran.stderr).contains(reason)
+  })
+}
+
+test "an interrupted run still reports every test, and saves the times that it has" {
+  with_suite(["a 1s pass", "b 1s fail hang", "c 1s pass"], () => {
+    process = start_command("-j1 -t list suite")
+    _ = tasks.sleep(10s)
+    process.signal(each(:int, :term, :hup))
+    expect process.wait_for_exit(5s) is some(code) and code > 128
+    expect process.stdout() == """
+      passed  a 1s pass  (1.004s)
+      failed  b 1s fail hang
+        attempt 1 failed after 1.004s
+          | try 1
+      unrun   c 1s pass
+
+      3 tests: 1 passed, 1 failed, 0 flaky, 1 unrun
+
+      """
+    expect process.stderr() == "testdeal: interrupted during b 1s fail hang\n    | try 2\n"
+    expect saved_names() == ["a 1s pass", "b 1s fail hang"]
   })
 }

@@ -31,8 +31,8 @@ type Runner {
   watches: List<Watch>,      // By worker.
 }
 
-// Runs tests until none is left that a worker will take. A child gets `timeout` to begin a test, as
-// long again to finish it, and as long to exit once it's dismissed.
+// Runs tests until none is left that a worker will take, or this task is canceled. A child gets
+// `timeout` to begin a test, as long again to finish it, and as long to exit once it's dismissed.
 pub fn run(take schedule: Schedule, take command: Command, timeout: Duration) -> List<History> {
   longest_name = schedule.histories.map(history => history.name.size).max() else return []
   watch = Watch { transcript: Transcript(longest_name), since: Clock.monotonic() }
@@ -45,13 +45,24 @@ pub fn run(take schedule: Schedule, take command: Command, timeout: Duration) ->
     watches,
   }
 
-  loop {
+  while not tasks.is_canceled() {
     runner.give_orders()
     if runner.children.is_empty() { break }
     runner.await_news()
   }
 
+  runner.stop_all()
   runner.schedule.histories
+}
+
+// A test that's cut short here has done nothing wrong, so no attempt is recorded for it.
+fn Runner.stop_all(edit self) {
+  @children.stop_all()
+  for worker in 0..@watches.size {
+    if @schedule.child_of(worker) is :running(id) {
+      warn("interrupted during {@name_of(id)}", @watches[worker].transcript.take_rest())
+    }
+  }
 }
 
 fn Runner.name_of(self, id: TestId) -> Str { @schedule.histories[id].name }
