@@ -32,6 +32,7 @@ data Options {
   retries: Size = 1,       // how often to retry a test that fails, crashes or hangs
   timeout: Timeout = 10m,  // how long a test may take before it counts as hung
   durations: cli.File?,    // where running times are kept (default: test-durations.json)
+  json: Bool,              // print the report as JSON
   program: cli.Setting,
   arguments: cli.Rest,
 }
@@ -69,7 +70,8 @@ fn conclude(options: Options, histories: [History]) -> u8 {
     exit_code = complain(exit_not_written, "can't save the durations: {e}")
   }
 
-  io.write_stdout(Report(histories).to_text()) catch e {
+  findings = Report(histories)
+  io.write_stdout(if options.json { findings.to_json() } else { findings.to_text() }) catch e {
     exit_code = complain(exit_not_written, "the report is incomplete: {e}")
   }
 

@@ -251,3 +251,39 @@ test "an interrupted run still reports every test, and saves the times that it h
     expect saved_names() == ["a 1s pass", "b 1s fail hang"]
   })
 }
+
+table Act  | word: Str | outcome: Str {
+  passing  | "pass"    | "passed"
+  failing  | "fail"    | "failed"
+  crashing | "crash"   | "crashed"
+  hanging  | "hang"    | "hung"
+}
+
+type Plans = List<(Act, Act)> where 1 <= it.size <= 6
+type FewJobs = Int where 1 <= it <= 3
+
+test "a test's entry depends on its own behavior alone, whatever runs beside it" (
+  plans: Plans,
+  jobs: FewJobs,
+) {
+  names = List.filled_by(plans.size, at => "t{at}: 1s {plans[at].0.word} {plans[at].1.word}")
+  with_suite(names.map(name => name[..]), () => {
+    printed = json.parse(run_command("--json -j{jobs} --timeout 2s -t list suite").stdout)
+    expect printed.at("tests").items().count() == plans.size
+    for at, (first, second) in plans {
+      entry = printed.at("tests").item(at)
+      verdict = if first is :passing {
+        "passed"
+      } else if second is :passing {
+        "flaky"
+      } else {
+        "failed"
+      }
+
+      outcomes = if first is :passing { "passed" } else { "{first.outcome} {second.outcome}" }
+      expect entry.at("name").text() == names[at] and entry.at("verdict").text() == verdict
+      expect entry.at("attempts").items().map(attempt => attempt.at("outcome").text()).join(" ")
+        == outcomes
+    }
+  })
+}

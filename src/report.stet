@@ -1,10 +1,13 @@
 // The report that ends a run.
+import json { Json }
 import printf
 import ./results { Attempt, History, Verdict }
 
 data Entry { name: Text, verdict: Verdict, bystander: Bool, attempts: List<Attempt> }
 
 pub type Report { tests: List<Entry> }
+
+Report is Json
 
 pub fn Report.new(histories: [History]) -> Report {
   // Each test has one entry, in the list's order, with all of its attempts.
@@ -24,6 +27,8 @@ pub fn Report.new(histories: [History]) -> Report {
     }),
   }
 }
+
+pub fn Report.to_json(self) -> Text { "{json.encode(self)}\n" }
 
 pub fn Report.to_text(self) -> Text {
   var text = ""

@@ -40,3 +40,18 @@ test "no name or output can add an entry, or control the terminal" (name: Text, 
   expect text.lines().count(line => not line.starts_with(" ")) == 3
   expect not text.has(27) and not text.has('\r')
 }
+
+test "the JSON has all that the text has" {
+  expect sample().to_json()
+    == [
+      `{"tests":[{"name":"a","verdict":"passed","bystander":false,"attempts":[`,
+      `{"outcome":"passed","milliseconds":12,"output":""}]},`,
+      `{"name":"b","verdict":"flaky","bystander":false,"attempts":[`,
+      `{"outcome":"crashed","milliseconds":2000,"reason":"exited with code 3","output":"oh\nno\n"},`,
+      `{"outcome":"passed","milliseconds":12,"output":""}]},`,
+      `{"name":"c","verdict":"failed","bystander":false,"attempts":[`,
+      `{"outcome":"failed","milliseconds":1,"output":""}]},`,
+      `{"name":"d","verdict":"unrun","bystander":true,"attempts":[]}]}`,
+      "\n",
+    ].join("")
+}

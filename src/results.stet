@@ -1,14 +1,18 @@
 // What happened to each test, and what to call it.
+import json { Json }
+import time { Milliseconds }
 
 pub type Outcome = passed | failed | crashed | hung
 
 // One run of a test that began.
 pub data Attempt {
   outcome: Outcome,
-  time: Duration,
+  time: Milliseconds,
   reason: Text? = none,  // How the child ended, if it did so during the test.
   output: Text = "",
 }
+
+pub Attempt is Json { time as "milliseconds" }
 
 pub type Verdict = passed | failed | flaky | unrun
 
