@@ -33,7 +33,7 @@ type Runner {
 
 // Runs tests until none is left that a worker will take, or this task is canceled. A child gets
 // `timeout` to begin a test, as long again to finish it, and as long to exit once it's dismissed.
-pub fn run(take schedule: Schedule, take command: Command, timeout: Duration) -> List<History> {
+pub fn run(take schedule: Schedule, command: Command, timeout: Duration) -> List<History> {
   longest_name = schedule.histories.map(history => history.name.size).max() else return []
   watch = Watch { transcript: Transcript(longest_name), since: Clock.monotonic() }
   watches = List.filled(schedule.worker_count(), watch)
