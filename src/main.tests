@@ -2,7 +2,9 @@
 import exec { Script }
 import json
 import tasks
-import server/scenarios { CommandResult, read_file, run_command, start_command, write_file }
+import server/scenarios {
+  CommandResult, check_all_or_nothing, read_file, run_command, start_command, write_file,
+}
 
 with scenarios
 
@@ -285,5 +287,44 @@ test "a test's entry depends on its own behavior alone, whatever runs beside it"
       expect entry.at("attempts").items().map(attempt => attempt.at("outcome").text()).join(" ")
         == outcomes
     }
+  })
+}
+
+test "two runs at once keep each other's durations, and those of tests that neither lists" {
+  with_suite(["a 1s pass"], () => {
+    write_file("other", "b 1s pass")
+    write_file("test-durations.json", `{"milliseconds": {"old": 7}}`)
+    exit_codes = tasks.map(["list", "other"], list => run_command("-t {list} suite").exit_code)
+    expect exit_codes == [0, 0]
+    expect saved_names() == ["a 1s pass", "b 1s pass", "old"]
+  })
+}
+
+test "whatever fails, the durations are the old ones or the new ones" {
+  with_suite(["a"], () => {
+    Exec.register("scripted", Script {
+      steps: [:stdout("##testdeal start a\n##testdeal pass a\n")],
+    })
+
+    // This is laid out as a save would, so a run whose children all get killed leaves the same
+    // bytes.
+    write_file("test-durations.json", json.pretty(`{"milliseconds":{"a":5,"old":7}}`) + "\n")
+    check_all_or_nothing("-t list scripted")
+  })
+}
+
+test "the report is printed even if the durations can't be saved" {
+  with_suite(["a 1s pass"], () => {
+    ran = run_command("--durations no/folder -t list suite")
+    expect ran.exit_code == 3 and ran.stdout.starts_with("passed  a")
+    expect ran.stderr.starts_with("testdeal: can't save the durations")
+  })
+}
+
+test "the durations are saved even if nobody reads the report" {
+  with_suite(["a 1s pass"], () => {
+    process = start_command("-t list suite")
+    process.close_output()
+    expect process.wait_for_exit(1m) == 3 and saved_names() == ["a 1s pass"]
   })
 }
