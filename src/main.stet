@@ -20,14 +20,14 @@ const exit_not_written = 3
 // After a signal, this is ample time for the runner to stop its children.
 const shutdown_time = 30s
 
-type JobCount = Size where it >= 1, "has to be at least 1"
+type JobCount = Int where it >= 1
 type Timeout = Duration where it > 0s, "has to be more than 0s"
 
 // Runs a test suite in several copies of PROGRAM at once. For each NAME that PROGRAM reads from its
 // input, it prints "##testdeal start NAME", runs that test, and prints "##testdeal pass NAME" or
 // "##testdeal fail NAME".
 data Options {
-  tests: cli.FileOrDash,   // the tests' names, one on each line, or - for standard input
+  tests: cli.FileOrDash,   // the tests' names, one on each line
   jobs: JobCount?,         // how many children to run at once (default: one for each CPU)
   retries: Size = 1,       // how often to retry a test that fails, crashes or hangs
   timeout: Timeout = 10m,  // how long a test may take before it counts as hung

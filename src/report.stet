@@ -37,8 +37,9 @@ pub fn Report.to_text(self) -> Text {
 }
 
 fn Report.summary(self) -> Text {
-  counts =
-    Verdict.all.map(verdict => "{@tests.count(entry => entry.verdict == verdict)} {verdict.name}")
+  counts = Verdict.all.map(
+    verdict => "{@tests.count(entry => entry.verdict == verdict).with_commas()} {verdict.name}"
+  )
   bystanders = @tests.count(entry => entry.bystander)
   aside = if bystanders > 0 { " ({bystanders.with_noun("bystander", "bystanders")})" } else { "" }
   "{@tests.size.with_noun("test", "tests")}: {counts.join(", ")}{aside}"
