@@ -135,6 +135,7 @@ test "the rules hold however three workers' children interleave, fail and die" (
   retries: Few,
   moves: List<(Few, Move)>,
 ) {
+  set_time_limit(120s)
   tests = times.map(ms => Test { name: "", expected_time: Duration.from_ms(ms) })
   var referee = Referee {
     schedule: Schedule(tests, 3, retries),

@@ -6,11 +6,22 @@ expect_line() {
   grep -q -- "$1" report || { echo "expected '$1' in:"; cat report; exit 1; }
 }
 
+expect_no_helpers() {
+  [ -s helpers ]
+  while read -r pid; do
+    if kill -0 "$pid" 2> /dev/null; then echo "process $pid was left running"; exit 1; fi
+  done < helpers
+  rm helpers
+}
+
 cat > worker.sh <<'END'
 while IFS= read -r name; do
   echo "##testdeal start $name"
   case $name in
     dies) echo "last words" >&2; kill -KILL $$ ;;
+    hangs) sleep 100 & echo $! >> helpers; wait ;;
+    floods) yes ;;
+    meets-*) touch "$name"; until [ -e meets-a ] && [ -e meets-b ]; do sleep 0.05; done ;;
     arguments) [ "$*" = "--jobs two words" ] || exit 1 ;;
   esac
   echo "##testdeal pass $name"
@@ -25,3 +36,32 @@ expect_line '^failed  dies$'
 expect_line 'attempt 2 crashed after .*: the child was killed by signal 9$'
 expect_line '| last words$'
 expect_line '^passed  arguments .*\[bystander\]$'
+
+# Two tests that wait for each other only pass if they run at once.
+printf '%s\n' meets-a meets-b | "$PROGRAM" -j2 --retries 0 --timeout 20s -t - sh worker.sh > report
+
+# A hung child is stopped with all that it started, even if it never stops printing.
+code=0
+printf '%s\n' hangs floods | "$PROGRAM" -j2 --timeout 2s -t - sh worker.sh > report || code=$?
+[ "$code" = 1 ]
+[ "$(grep -c '^  attempt [12] hung' report)" = 4 ]
+expect_line 'earlier bytes left out'
+expect_no_helpers
+
+# SIGTERM stops the children, and the report still has every test.
+printf '%s\n' hangs later > list
+"$PROGRAM" -j1 -t list sh worker.sh > report 2> errors &
+runner=$!
+for _ in $(seq 400); do [ -s helpers ] && break; sleep 0.05; done
+kill -TERM "$runner"
+code=0
+wait "$runner" || code=$?
+[ "$code" = 143 ]
+expect_line '^2 tests: 0 passed, 0 failed, 0 flaky, 2 unrun$'
+expect_no_helpers
+
+# A program that isn't there is refused at once.
+code=0
+"$PROGRAM" -t list ./missing 2> report || code=$?
+[ "$code" = 2 ]
+expect_line "can't run ./missing"

@@ -1,0 +1,27 @@
+#!/bin/sh
+# Runs 100,000 tests, of which 100 always crash and 100 fail once, and accounts for every attempt.
+set -eu
+
+cat > worker.sh <<'END'
+while read -r name; do
+  echo "##testdeal start $name"
+  echo "$name" >&3
+  result=pass
+  case $name in
+    *000) exit 1 ;;
+    *777) [ -e "seen-$name" ] || { : > "seen-$name"; result=fail; } ;;
+  esac
+  echo "##testdeal $result $name"
+done 3>> began
+END
+
+seq 100000 > list
+code=0
+"$PROGRAM" -j8 -t list sh worker.sh > report || code=$?
+[ "$code" = 1 ]
+
+tail -n 1 report | grep '^100,000 tests: 99,800 passed, 100 failed, 100 flaky, 0 unrun '
+awk '/^[a-z]/ { print $2 }' report | cmp - list
+{ cat list; grep -E '(000|777)$' list; } | sort > expected
+sort began | cmp - expected
+[ "$(grep -c '^    "' test-durations.json)" = 100000 ]
