@@ -29,9 +29,26 @@ pub type Schedule {
   backlog: Backlog,
   workers: List<Worker>,
 }
+  // A test that's owed a run is in exactly one place, in line or with a child. Any other is in
+  // none.
+  claim every id: Int {
+    @backlog.copies(id) + holders(@workers, id)
+      == Int(0 <= id < @histories.size and @histories[id].is_due(@retries))
+  }
+  claim every history in @histories { history.attempts.size <= 1 + @retries }
+
+spec fn holders(workers: [Worker], id: Int) -> Int {
+  workers.count(
+    worker => worker.child is :starting(held) | :offered(held) | :running(held) and held == id
+  )
+}
 
 pub fn Schedule.new(tests: [Test], worker_count: Size, retries: Size) -> Schedule {
   require worker_count > 0
+  claim result.retries == retries and result.histories.size == tests.size
+  claim every id, history in result.histories {
+    history.name == tests[id].name and history.attempts.is_empty()
+  }
 
   Schedule {
     histories: tests.map(listed => History(listed.name)),
@@ -51,6 +68,26 @@ pub fn Schedule.has_given_up(self, worker: Size) -> Bool {
 
 // Returns what the worker has to do now, if anything, and takes it as done.
 pub fn Schedule.next_order(edit self, worker: Size) -> Order? {
+  claim @histories == old @histories and @retries == old @retries
+
+  // The test that's handed out is the one that the child is then known to hold.
+  claim if result is some(:start_child(id)) {
+    old @child_of(worker) == :absent and @child_of(worker) == :starting(id)
+  }
+
+  // A retry never follows another test in its child, and no test follows a retry.
+  claim if result is some(:send(id)) {
+    @histories[id].attempts.is_empty()
+      and old @child_of(worker) == :ready
+      and @child_of(worker) == :offered(id)
+  }
+
+  // A worker is only left with no child if it has given up, or nothing is waiting.
+  claim @child_of(worker) is not :ready | :spent
+  claim if @child_of(worker) is :absent and @workers[worker].false_starts_in_a_row < 3 {
+    every id: Int { @backlog.copies(id) == 0 }
+  }
+
   match @child_of(worker) {
     :absent => {
       if @has_given_up(worker) { return none }
@@ -76,6 +113,8 @@ pub fn Schedule.next_order(edit self, worker: Size) -> Order? {
 
 // The worker's child says that it has begun the test that it was sent.
 pub fn Schedule.begin(edit self, worker: Size) {
+  claim @histories == old @histories and @retries == old @retries
+
   :starting(id) | :offered(id) = @child_of(worker) else panic("a test was sent")
   @workers[worker] = Worker { child: :running(id), false_starts_in_a_row: 0 }
 }
@@ -83,6 +122,21 @@ pub fn Schedule.begin(edit self, worker: Size) {
 // The worker's running test has ended. A retry goes to the front of the line, so that a long one
 // doesn't hold up the end of the run.
 pub fn Schedule.finish(edit self, worker: Size, take attempt: Attempt) {
+  // The attempt is added to the test that was running, and to no other.
+  claim @histories.size == old @histories.size and @retries == old @retries
+  claim every other, before in old @histories {
+    @histories[other].name == before.name
+      and if old @child_of(worker) == :running(other) {
+        @histories[other].attempts == before.attempts + [old attempt]
+      } else {
+        @histories[other].attempts == before.attempts
+      }
+  }
+
+  claim if old @child_of(worker) is :running(ran) and @histories[ran].attempts.size > 1 {
+    @child_of(worker) is :spent
+  }
+
   :running(id) = @child_of(worker) else panic("a test is running")
   @workers[worker].child = if @histories[id].has_run() { :spent } else { :ready }
   @histories[id].add(attempt)
@@ -91,6 +145,10 @@ pub fn Schedule.finish(edit self, worker: Size, take attempt: Attempt) {
 
 // The worker's child is gone. If it was running a test, `finish` that first.
 pub fn Schedule.end_child(edit self, worker: Size) {
+  // No test loses a retry, so by Schedule's claim each that was owed a run is still in one place.
+  claim has_same_attempts(@histories, old @histories) and @retries == old @retries
+  claim @child_of(worker) is :absent
+
   match @child_of(worker) {
     :starting(id) => {
       // This test may be what keeps a child from starting, so it mustn't block the others.
@@ -111,6 +169,14 @@ pub fn Schedule.end_child(edit self, worker: Size) {
   @workers[worker].child = :absent
 }
 
+spec fn has_same_attempts(after: [History], before: [History]) -> Bool {
+  after.size == before.size and every id, history in after {
+    history.name == before[id].name and history.attempts == before[id].attempts
+  }
+}
+
 fn mark_bystanders(edit histories: [History], batch: Deque<TestId>) {
+  claim has_same_attempts(histories, old histories)
+
   for id in batch { histories[id].note_lost_child() }
 }
