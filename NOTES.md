@@ -1,5 +1,10 @@
 # Notes
 
+## Open questions
+- Should a flaky test fail the run? For now it doesn't.
+- Should a child that crashes outside any test, as in its teardown, fail the run? For now it's shown on standard error with its output, and no test is blamed.
+- The spec gives no format for progress messages, so README.md defines one, and each test framework needs a small adapter. It has no "skipped", since the report has no such verdict.
+
 ## Rules that must always hold
 1. Every test that I list appears exactly once in the report, however the run ends.
 2. A test that fails and then passes is called flaky, and both attempts are kept.
@@ -8,3 +13,17 @@
 5. A retry runs alone, in a new child. No test runs in two places at once, after it has passed, or beyond its retries.
 6. No worker sits idle while a test is waiting.
 7. Saving durations never loses those of tests that this run didn't time.
+
+## Other rules
+- Names are trimmed, blank lines are skipped, and a repeated name is one test. The report keeps the list's order.
+- An empty list, a damaged durations file and a missing program are refused before any test runs.
+- A test with no past time is expected to take the median of the listed tests that have one.
+- A pass replaces a test's saved time. Any other attempt can only raise it.
+- A retry goes to the front of its batch, whose child is dismissed to make room for it.
+- The timeout also limits how long a child takes to begin a test, and to exit once its input ends. Other output doesn't extend it.
+- A child is stopped by SIGTERM, and SIGKILL 2 seconds later. A result that it prints meanwhile doesn't count. When a child ends, all that it started is killed.
+- A message that's out of turn, or names another test, counts as a crash. So does exiting with 0 during a test.
+- A message may follow other text on its line, and may come on standard output or standard error.
+- If a child ends without beginning any test, the test that it was sent goes behind all the others. A worker gives up after three such children in a row, and once all workers have, the remaining tests are unrun.
+- SIGINT, SIGTERM or SIGHUP stops the children, saves the durations, prints the report, and ends the runner by that signal. An attempt that's cut short doesn't count, so its test is unrun, or failed if that was a retry.
+- The report keeps the last 64 KiB of an attempt's output, and none for a test that passes first time.

@@ -1,0 +1,6 @@
+parses-dates
+crashes-once
+sums-totals
+rounds-wrongly
+deadlocks
+sends-mail
