@@ -180,6 +180,7 @@ fn with_script(script: Script, check: fn(CommandResult)) {
 }
 
 test "chatter doesn't put off a timeout, and a pass that comes after it doesn't count" {
+  set_time_limit(120s)
   script = Script {
     steps: [
       :stdout("##testdeal start a\n"),
