@@ -3,6 +3,7 @@
 ## Open questions
 - Should a flaky test fail the run? For now it doesn't.
 - Should a child that crashes outside any test, as in its teardown, fail the run? For now it's shown on standard error with its output, and no test is blamed.
+- Should a run stop early if its command looks broken? For now it doesn't, since that looks just like a list whose first tests can't be loaded. So a broken command is started once for every test, one at a time, and one that hangs takes a timeout for each.
 - The spec gives no format for progress messages, so README.md defines one, and each test framework needs a small adapter. It has no "skipped", since the report has no such verdict.
 
 ## Rules that must always hold
@@ -24,6 +25,7 @@
 - A child is stopped by SIGTERM, and SIGKILL 2 seconds later. A result that it prints meanwhile doesn't count. When a child ends, all that it started is killed.
 - A message that's out of turn, or names another test, counts as a crash. So does exiting with 0 during a test.
 - A message may follow other text on its line, and may come on standard output or standard error.
-- If a child ends without beginning any test, the test that it was sent goes behind all the others. A worker gives up after three such children in a row, and once all workers have, the remaining tests are unrun.
+- If a child ends without beginning any test, the test that it was sent goes behind all the others. A worker gives up after three such children in a row, and leaves its tests to the others.
+- Once all workers have given up, each remaining test is sent to a new child, with no other running. If that child doesn't begin it, that test alone is abandoned, and is unrun, or failed if it was a retry. If it does, all the workers come back.
 - SIGINT, SIGTERM or SIGHUP stops the children, saves the durations, prints the report, and ends the runner by that signal. An attempt that's cut short doesn't count, so its test is unrun, or failed if that was a retry.
 - The report keeps the last 64 KiB of an attempt's output, and none for a test that passes first time.

@@ -20,6 +20,7 @@ fn serve_tests() -> u8 {
     place += 1
     io.append_lines("began", "{words[0]}{place}\n")
     attempt = io.read_text("began").count(words[0])
+    if words.last() == "unloadable" { return 5 }
     say("##testdeal start {name}")
     _ = tasks.sleep(1s * (words[1].trim_suffix("s").to_int() else panic("a number of seconds")))
     say("try {attempt}")
@@ -137,7 +138,17 @@ test "a command that never begins a test leaves them all unrun, and shows why" {
     ran = run_command("-j2 -t list broken")
     expect ran.exit_code == 1
     expect ran.stdout.starts_with("unrun   a  [bystander]\nunrun   b  [bystander]\n\n2 tests")
-    expect ran.stderr.count("a child exited with code 1\n    | no such module\n") == 6
+    expect ran.stderr.count("a child exited with code 1\n    | no such module\n") == 2 * 3 + 2
+  })
+}
+
+test "tests that no child will begin don't keep the others from running" {
+  jobs = each(1, 2)
+  bad = List.filled_by(3 * jobs, at => "bad{at}: unloadable")
+  with_suite(bad.map(name => name[..]) + ["x 1s pass", "y 1s pass", "z 1s pass"], () => {
+    ran = run_command("-j{jobs} --retries 0 -t list suite")
+    expect ran.exit_code == 1
+      and ran.stdout.contains("3 passed, 0 failed, 0 flaky, {bad.size} unrun")
   })
 }
 
@@ -202,7 +213,7 @@ test "chatter doesn't put off a timeout, and a pass that comes after it doesn't 
 test "a child that hangs before its first test leaves it unrun" {
   with_script(Script { steps: [:sleep(1h)] }, ran => {
     expect ran.stdout.starts_with("unrun   a")
-    expect ran.stderr == "testdeal: before it began a, a child made no progress for 5s\n".repeat(3)
+    expect ran.stderr == "testdeal: before it began a, a child made no progress for 5s\n".repeat(4)
   })
 }
 

@@ -20,6 +20,7 @@ pub type History {
   pub readonly name: Text,
   pub readonly attempts: List<Attempt> = [],
   pub readonly is_bystander: Bool = false,  // Its batch lost a child before this test had begun.
+  pub readonly is_abandoned: Bool = false,  // No child would begin it, even with no other running.
 }
   // Nothing follows a pass.
   claim every at in 0..@attempts.size - 1 { @attempts[at].outcome is not :passed }
@@ -54,6 +55,8 @@ pub fn History.add(edit self, take attempt: Attempt) {
 pub fn History.note_lost_child(edit self) {
   if not @has_run() { @is_bystander = true }
 }
+
+pub fn History.abandon(edit self) { @is_abandoned = true }
 
 pub fn History.verdict(self) -> Verdict {
   spec ever_passed = @attempts.any(attempt => attempt.outcome is :passed)

@@ -8,6 +8,10 @@ import ./results { Attempt, History }
 // this limit keeps a broken command from being started forever.
 const max_false_starts = 3
 
+// A false start may be the fault of the command, of one test, or of too many children at once. So
+// once every worker has given up, this one tries each remaining test, with no other child running.
+const last_resort = 0
+
 pub data Test { name: Text, expected_time: Duration }
 
 pub type ChildState =
@@ -21,21 +25,27 @@ pub type ChildState =
 
 pub type Order = start_child(TestId) | send(TestId) | dismiss
 
-data Worker { child: ChildState = :absent, false_starts_in_a_row: Size = 0 }
+data Worker { child: ChildState = :absent }
 
 pub type Schedule {
   pub readonly histories: List<History>,  // By test.
   retries: Size,
   backlog: Backlog,
   workers: List<Worker>,
+  false_starts_in_a_row: List<Size>,  // By worker.
 }
+  claim @false_starts_in_a_row.size == @workers.size
   // A test that's owed a run is in exactly one place, in line or with a child. Any other is in
   // none.
   claim every id: Int {
     @backlog.copies(id) + holders(@workers, id)
-      == Int(0 <= id < @histories.size and @histories[id].is_due(@retries))
+      == Int(0 <= id < @histories.size and is_owed_a_run(@histories[id], @retries))
   }
   claim every history in @histories { history.attempts.size <= 1 + @retries }
+
+pub spec fn is_owed_a_run(history: History, retries: Size) -> Bool {
+  history.is_due(retries) and not history.is_abandoned
+}
 
 spec fn holders(workers: [Worker], id: Int) -> Int {
   workers.count(
@@ -55,6 +65,7 @@ pub fn Schedule.new(tests: [Test], worker_count: Size, retries: Size) -> Schedul
     retries,
     backlog: Backlog.deal(tests.map(listed => listed.expected_time), worker_count),
     workers: List.filled(worker_count, Worker {}),
+    false_starts_in_a_row: List.filled(worker_count, 0),
   }
 }
 
@@ -63,7 +74,12 @@ pub fn Schedule.worker_count(self) -> Size { @workers.size }
 pub fn Schedule.child_of(self, worker: Size) -> ChildState { @workers[worker].child }
 
 pub fn Schedule.has_given_up(self, worker: Size) -> Bool {
-  @workers[worker].false_starts_in_a_row >= max_false_starts
+  @false_starts_in_a_row[worker] >= max_false_starts
+}
+
+fn Schedule.may_start_child(self, worker: Size) -> Bool {
+  not @has_given_up(worker)
+    or (worker == last_resort and @false_starts_in_a_row.all(count => count >= max_false_starts))
 }
 
 // Returns what the worker has to do now, if anything, and takes it as done.
@@ -84,13 +100,13 @@ pub fn Schedule.next_order(edit self, worker: Size) -> Order? {
 
   // A worker is only left with no child if it has given up, or nothing is waiting.
   claim @child_of(worker) is not :ready | :spent
-  claim if @child_of(worker) is :absent and @workers[worker].false_starts_in_a_row < 3 {
+  claim if @child_of(worker) is :absent and @false_starts_in_a_row[worker] < 3 {
     every id: Int { @backlog.copies(id) == 0 }
   }
 
   match @child_of(worker) {
     :absent => {
-      if @has_given_up(worker) { return none }
+      if not @may_start_child(worker) { return none }
       id = try @backlog.take_for(worker)
       @workers[worker].child = :starting(id)
       return :start_child(id)
@@ -116,7 +132,13 @@ pub fn Schedule.begin(edit self, worker: Size) {
   claim @histories == old @histories and @retries == old @retries
 
   :starting(id) | :offered(id) = @child_of(worker) else panic("a test was sent")
-  @workers[worker] = Worker { child: :running(id), false_starts_in_a_row: 0 }
+  @workers[worker].child = :running(id)
+  if @has_given_up(worker) {
+    // The command works after all, so the other workers come back too.
+    @false_starts_in_a_row = List.filled(@workers.size, 0)
+  } else {
+    @false_starts_in_a_row[worker] = 0
+  }
 }
 
 // The worker's running test has ended. A retry goes to the front of the line, so that a long one
@@ -145,15 +167,27 @@ pub fn Schedule.finish(edit self, worker: Size, take attempt: Attempt) {
 
 // The worker's child is gone. If it was running a test, `finish` that first.
 pub fn Schedule.end_child(edit self, worker: Size) {
-  // No test loses a retry, so by Schedule's claim each that was owed a run is still in one place.
+  // No test loses a retry.
   claim has_same_attempts(@histories, old @histories) and @retries == old @retries
   claim @child_of(worker) is :absent
 
+  // No test is abandoned for another's false start, so by Schedule's claim every other that was
+  // owed a run is still in one place.
+  claim every id, before in old @histories {
+    @histories[id].is_abandoned
+      == (before.is_abandoned or old (@child_of(worker) == :starting(id) and @has_given_up(worker)))
+  }
+
   match @child_of(worker) {
     :starting(id) => {
-      // This test may be what keeps a child from starting, so it mustn't block the others.
-      @backlog.postpone(id)
-      @workers[worker].false_starts_in_a_row += 1
+      if @has_given_up(worker) {
+        @histories[id].abandon()
+      } else {
+        // This test may be what keeps a child from starting, so it mustn't block the others.
+        @backlog.postpone(id)
+        @false_starts_in_a_row[worker] += 1
+      }
+
       @histories[id].note_lost_child()
       mark_bystanders(edit @histories, @backlog.batch_of(worker))
     }
@@ -177,6 +211,7 @@ spec fn has_same_attempts(after: [History], before: [History]) -> Bool {
 
 fn mark_bystanders(edit histories: [History], batch: Deque<TestId>) {
   claim has_same_attempts(histories, old histories)
+  claim every id, history in histories { history.is_abandoned == (old histories)[id].is_abandoned }
 
   for id in batch { histories[id].note_lost_child() }
 }

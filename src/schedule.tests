@@ -50,6 +50,21 @@ test "a worker gives up after three false starts, and another takes its tests" {
   expect schedule.next_order(1) == :start_child(0)
 }
 
+test "once all workers have given up, one tries each test, and a test that begins brings them back" {
+  var schedule = schedule_of(8, 2)
+  for worker in [0, 0, 0, 1, 1, 1] {
+    expect schedule.next_order(worker) is some(:start_child(_))
+    schedule.end_child(worker)
+  }
+
+  expect schedule.next_order(1) is none and schedule.next_order(0) == :start_child(6)
+  schedule.end_child(0)
+  expect schedule.next_order(0) == :start_child(7) and schedule.next_order(1) is none
+  schedule.begin(0)
+  expect schedule.next_order(1) == :start_child(0)
+  expect schedule.histories.filter(history => history.is_abandoned).map(each => each.name) == ["t6"]
+}
+
 // What a child does at its next turn.
 type Move = go_on | fail_test | die
 
@@ -67,12 +82,20 @@ data Referee {
   retries: Size,
   children: List<FakeChild?>,
   outcomes: List<List<Outcome>>,
+  false_starts: [Size; 3] = [0, 0, 0],  // In a row, by worker.
+  abandoned: Set<TestId> = Set(),
+  is_loadable: List<Bool>,  // By test. If it isn't, every child dies before beginning it.
 }
+
+fn Referee.have_all_given_up(self) -> Bool { @false_starts.all(count => count == 3) }
 
 fn Referee.is_waiting(self, id: TestId) -> Bool {
   is_held =
     @children.any(slot => slot is some(child) and child.holds_test and child.given.last() == id)
-  not is_held and not @outcomes[id].has(:passed) and @outcomes[id].size <= @retries
+  not is_held
+    and not @abandoned.has(id)
+    and not @outcomes[id].has(:passed)
+    and @outcomes[id].size <= @retries
 }
 
 fn Referee.is_any_waiting(self) -> Bool {
@@ -83,6 +106,8 @@ fn Referee.obey(edit self, worker: Size) {
   match @schedule.next_order(worker) {
     some(:start_child(id)) => {
       expect @children[worker] is none and @is_waiting(id)
+      expect @false_starts[worker] < 3
+        or (@have_all_given_up() and @children.all(child => child is none))
       @children[worker] = FakeChild { given: [id], is_retry: not @outcomes[id].is_empty() }
     }
     some(:send(id)) => {
@@ -99,13 +124,17 @@ fn Referee.obey(edit self, worker: Size) {
     }
     none => match @children[worker] {
       some(child) => expect child.holds_test or child.is_dismissed
-      none => expect @schedule.has_given_up(worker) or not @is_any_waiting()
+      none => if @is_any_waiting() {
+        expect @false_starts[worker] == 3 and (worker > 0 or not @have_all_given_up())
+      }
     }
   }
 }
 
 fn Referee.move(edit self, worker: Size, move: Move) {
   edit child = @children[worker] else return
+  id = child.given[child.given.size - 1]
+  dies = move is :die or not @is_loadable[id]
   if child.has_begun {
     outcome: Outcome = match move {
       :go_on => :passed
@@ -113,16 +142,19 @@ fn Referee.move(edit self, worker: Size, move: Move) {
       :die => :crashed
     }
 
-    @outcomes[child.given[child.given.size - 1]].push(outcome)
+    @outcomes[id].push(outcome)
     @schedule.finish(worker, Attempt { outcome, time: 1s })
     child.holds_test = false
     child.has_begun = false
-  } else if child.holds_test and move is not :die {
+  } else if child.holds_test and not dies {
     @schedule.begin(worker)
     child.has_begun = true
+    if @false_starts[worker] == 3 { @false_starts = [0, 0, 0] } else { @false_starts[worker] = 0 }
+  } else if child.holds_test and child.given.size == 1 {
+    if @false_starts[worker] == 3 { @abandoned.add(id) } else { @false_starts[worker] += 1 }
   }
 
-  if move is :die or child.is_dismissed {
+  if dies or child.is_dismissed {
     @schedule.end_child(worker)
     @children[worker] = none
   }
@@ -131,17 +163,18 @@ fn Referee.move(edit self, worker: Size, move: Move) {
 type Few = Int where 0 <= it <= 2
 
 test "the rules hold however three workers' children interleave, fail and die" (
-  times: List<u8>,
+  suite: List<(u8, Bool)>,  // Each test's time, and whether it can be loaded.
   retries: Few,
   moves: List<(Few, Move)>,
 ) {
   set_time_limit(120s)
-  tests = times.map(ms => Test { name: "", expected_time: Duration.from_ms(ms) })
+  tests = suite.map(((ms, _)) => Test { name: "", expected_time: Duration.from_ms(ms) })
   var referee = Referee {
     schedule: Schedule(tests, 3, retries),
     retries,
     children: [none, none, none],
     outcomes: tests.map(_ => List<Outcome>()),
+    is_loadable: suite.map(((_, is_loadable)) => is_loadable),
   }
 
   for (worker, move) in moves {
@@ -149,8 +182,9 @@ test "the rules hold however three workers' children interleave, fail and die" (
     referee.move(worker, move)
   }
 
-  // From here on the children behave, and no test needs more than four turns.
-  for _ in 0..4 * (tests.size + 1) {
+  // From here on a child passes all that it can load. No test needs more than four turns, and
+  // three more in which the workers give up.
+  for _ in 0..7 * (tests.size + 1) {
     for worker in 0..3 {
       referee.obey(worker)
       referee.move(worker, :go_on)
@@ -159,7 +193,10 @@ test "the rules hold however three workers' children interleave, fail and die" (
 
   expect referee.children.all(child => child is none)
   expect not referee.is_any_waiting()
-    or [0, 1, 2].all(worker => referee.schedule.has_given_up(worker))
+  for id, history in referee.schedule.histories {
+    expect history.is_abandoned == referee.abandoned.has(id)
+  }
+
   recorded = referee.schedule.histories.map(history => history.attempts.map(each => each.outcome))
   expect recorded == referee.outcomes
 }

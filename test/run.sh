@@ -16,11 +16,13 @@ expect_no_helpers() {
 
 cat > worker.sh <<'END'
 while IFS= read -r name; do
+  case $name in bad*) exit 1 ;; esac
   echo "##testdeal start $name"
   case $name in
     dies) echo "last words" >&2; kill -KILL $$ ;;
     hangs) sleep 100 & echo $! >> helpers; wait ;;
     floods) yes ;;
+    slow*) sleep 0.2 ;;
     meets-*) touch "$name"; until [ -e meets-a ] && [ -e meets-b ]; do sleep 0.05; done ;;
     arguments) [ "$*" = "--jobs two words" ] || exit 1 ;;
   esac
@@ -36,6 +38,17 @@ expect_line '^failed  dies$'
 expect_line 'attempt 2 crashed after .*: the child was killed by signal 9$'
 expect_line '| last words$'
 expect_line '^passed  arguments .*\[bystander\]$'
+
+# Tests that end their child before it says "start" don't keep the others from running.
+code=0
+printf '%s\n' bad1 bad2 bad3 a b c | "$PROGRAM" -j1 -t - sh worker.sh > report 2> errors || code=$?
+[ "$code" = 1 ]
+expect_line '^6 tests: 3 passed, 0 failed, 0 flaky, 3 unrun'
+
+# Nor do workers that can't start a child, here for lack of file descriptors.
+seq -f 'slow%g' 60 | (ulimit -n 64; "$PROGRAM" -j40 -t - sh worker.sh > report 2> errors)
+grep -q "couldn't be started" errors
+expect_line '^60 tests: 60 passed'
 
 # Two tests that wait for each other only pass if they run at once.
 printf '%s\n' meets-a meets-b | "$PROGRAM" -j2 --retries 0 --timeout 20s -t - sh worker.sh > report
