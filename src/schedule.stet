@@ -25,7 +25,10 @@ pub type ChildState =
 
 pub type Order = start_child(TestId) | send(TestId) | dismiss
 
-data Worker { child: ChildState = :absent }
+data Worker {
+  child: ChildState = :absent,
+  unconfirmed: TestId? = none,  // The test before, if its pass is still held.
+}
 
 pub type Schedule {
   pub readonly histories: List<History>,  // By test.
@@ -35,6 +38,9 @@ pub type Schedule {
   false_starts_in_a_row: List<Size>,  // By worker.
 }
   claim @false_starts_in_a_row.size == @workers.size
+  claim every worker in @workers {
+    worker.unconfirmed is none or worker.child is :offered(_) | :ready | :spent | :leaving
+  }
   // A test that's owed a run is in exactly one place, in line or with a child. Any other is in
   // none.
   claim every id: Int {
@@ -50,7 +56,7 @@ pub spec fn is_owed_a_run(history: History, retries: Size) -> Bool {
 spec fn holders(workers: [Worker], id: Int) -> Int {
   workers.count(
     worker => worker.child is :starting(held) | :offered(held) | :running(held) and held == id
-  )
+  ) + workers.count(worker => worker.unconfirmed == id)
 }
 
 pub fn Schedule.new(tests: [Test], worker_count: Size, retries: Size) -> Schedule {
@@ -72,6 +78,11 @@ pub fn Schedule.new(tests: [Test], worker_count: Size, retries: Size) -> Schedul
 pub fn Schedule.worker_count(self) -> Size { @workers.size }
 
 pub fn Schedule.child_of(self, worker: Size) -> ChildState { @workers[worker].child }
+
+// The test that the worker's child has begun, and whose attempt has yet to be recorded.
+pub fn Schedule.open_test(self, worker: Size) -> TestId? {
+  if @child_of(worker) is :running(id) { id } else { @workers[worker].unconfirmed }
+}
 
 pub fn Schedule.has_given_up(self, worker: Size) -> Bool {
   @false_starts_in_a_row[worker] >= max_false_starts
@@ -129,6 +140,7 @@ pub fn Schedule.next_order(edit self, worker: Size) -> Order? {
 
 // The worker's child says that it has begun the test that it was sent.
 pub fn Schedule.begin(edit self, worker: Size) {
+  require @open_test(worker) is none
   claim @histories == old @histories and @retries == old @retries
 
   :starting(id) | :offered(id) = @child_of(worker) else panic("a test was sent")
@@ -141,14 +153,31 @@ pub fn Schedule.begin(edit self, worker: Size) {
   }
 }
 
-// The worker's running test has ended. A retry goes to the front of the line, so that a long one
+// The running test seems to have passed. Its child can be given its next order, but the test stays
+// open until `finish`, in case that was only the test's own output.
+pub fn Schedule.hold_pass(edit self, worker: Size) {
+  claim @histories == old @histories and @retries == old @retries
+  claim @open_test(worker) == old @open_test(worker)
+  claim if @open_test(worker) is some(ran) and @histories[ran].has_run() {
+    @child_of(worker) is :spent
+  }
+
+  :running(id) = @child_of(worker) else panic("a test is running")
+  @workers[worker] = Worker { child: state_after(@histories[id]), unconfirmed: id }
+}
+
+fn state_after(ran: History) -> ChildState {
+  if ran.has_run() { :spent } else { :ready }
+}
+
+// The worker's open test has ended. A retry goes to the front of the line, so that a long one
 // doesn't hold up the end of the run.
 pub fn Schedule.finish(edit self, worker: Size, take attempt: Attempt) {
-  // The attempt is added to the test that was running, and to no other.
+  // The attempt is added to the test that was open, and to no other.
   claim @histories.size == old @histories.size and @retries == old @retries
   claim every other, before in old @histories {
     @histories[other].name == before.name
-      and if old @child_of(worker) == :running(other) {
+      and if old @open_test(worker) == other {
         @histories[other].attempts == before.attempts + [old attempt]
       } else {
         @histories[other].attempts == before.attempts
@@ -159,14 +188,17 @@ pub fn Schedule.finish(edit self, worker: Size, take attempt: Attempt) {
     @child_of(worker) is :spent
   }
 
-  :running(id) = @child_of(worker) else panic("a test is running")
-  @workers[worker].child = if @histories[id].has_run() { :spent } else { :ready }
+  id = @open_test(worker) else panic("a test is open")
+  if @child_of(worker) is :running(_) { @workers[worker].child = state_after(@histories[id]) }
+  @workers[worker].unconfirmed = none
   @histories[id].add(attempt)
   if @histories[id].is_due(@retries) { @backlog.put_first(worker, id) }
 }
 
-// The worker's child is gone. If it was running a test, `finish` that first.
+// The worker's child is gone. If it had a test open, `finish` that first.
 pub fn Schedule.end_child(edit self, worker: Size) {
+  require @open_test(worker) is none
+
   // No test loses a retry.
   claim has_same_attempts(@histories, old @histories) and @retries == old @retries
   claim @child_of(worker) is :absent

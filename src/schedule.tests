@@ -65,13 +65,25 @@ test "once all workers have given up, one tries each test, and a test that begin
   expect schedule.histories.filter(history => history.is_abandoned).map(each => each.name) == ["t6"]
 }
 
+test "a test whose pass is held stays with its child, and is retried if it failed after all" {
+  var schedule = schedule_of(2, 2)
+  expect schedule.next_order(0) == :start_child(0)
+  schedule.begin(0)
+  schedule.hold_pass(0)
+  expect schedule.next_order(0) == :send(1) and schedule.next_order(1) is none
+  expect schedule.open_test(0) == 0 and schedule.histories[0].verdict() == :unrun
+  schedule.finish(0, Attempt { outcome: :failed, time: 1s })
+  expect schedule.child_of(0) == :offered(1) and schedule.next_order(1) == :start_child(0)
+}
+
 // What a child does at its next turn.
-type Move = go_on | fail_test | die
+type Move = go_on | seem_to_pass | fail_test | die
 
 data FakeChild {
   given: List<TestId>,
   holds_test: Bool = true,
   has_begun: Bool = false,
+  unconfirmed: TestId? = none,
   is_retry: Bool,
   is_dismissed: Bool = false,
 }
@@ -90,8 +102,10 @@ data Referee {
 fn Referee.have_all_given_up(self) -> Bool { @false_starts.all(count => count == 3) }
 
 fn Referee.is_waiting(self, id: TestId) -> Bool {
-  is_held =
-    @children.any(slot => slot is some(child) and child.holds_test and child.given.last() == id)
+  is_held = @children.any(
+    slot => slot is some(child)
+      and (child.unconfirmed == id or (child.holds_test and child.given.last() == id))
+  )
   not is_held
     and not @abandoned.has(id)
     and not @outcomes[id].has(:passed)
@@ -135,13 +149,23 @@ fn Referee.move(edit self, worker: Size, move: Move) {
   edit child = @children[worker] else return
   id = child.given[child.given.size - 1]
   dies = move is :die or not @is_loadable[id]
-  if child.has_begun {
-    outcome: Outcome = match move {
-      :go_on => :passed
-      :fail_test => :failed
-      :die => :crashed
-    }
+  outcome: Outcome = match move {
+    :go_on | :seem_to_pass => :passed
+    :fail_test => :failed
+    :die => :crashed
+  }
 
+  if child.unconfirmed.take() is some(earlier) {
+    @outcomes[earlier].push(outcome)
+    @schedule.finish(worker, Attempt { outcome, time: 1s })
+  }
+
+  if child.has_begun and move is :seem_to_pass {
+    @schedule.hold_pass(worker)
+    child.unconfirmed = id
+    child.holds_test = false
+    child.has_begun = false
+  } else if child.has_begun {
     @outcomes[id].push(outcome)
     @schedule.finish(worker, Attempt { outcome, time: 1s })
     child.holds_test = false
