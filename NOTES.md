@@ -4,6 +4,7 @@
 - Should a flaky test fail the run? For now it doesn't.
 - Should a child that crashes outside any test, as in its teardown, fail the run? For now it's shown on standard error with its output, and no test is blamed.
 - Should a run stop early if its command looks broken? For now it doesn't, since that looks just like a list whose first tests can't be loaded. So a broken command is started once for every test, one at a time, and one that hangs takes a timeout for each.
+- Should messages carry a secret, or have a channel of their own? They share the tests' output, so some can't be told from it. A test still passes if it prints its own pass at the start of a line and then crashes or hangs, or prints it anywhere and exits with 0. And a real pass that follows other text on its line is lost if the child then crashes. Either cure would change every adapter.
 - The spec gives no format for progress messages, so README.md defines one, and each test framework needs a small adapter. It has no "skipped", since the report has no such verdict.
 
 ## Rules that must always hold
@@ -25,6 +26,8 @@
 - A child is stopped by SIGTERM, and SIGKILL 2 seconds later. A result that it prints meanwhile doesn't count. When a child ends, all that it started is killed.
 - A message that's out of turn, or names another test, counts as a crash. So does exiting with 0 during a test.
 - A message may follow other text on its line, and may come on standard output or standard error.
+- A pass counts once the child begins its next test or ends. Until then, another `pass` or a `fail` for that test replaces it. A `fail` is final.
+- If the child crashes, hangs or is interrupted in that time, the pass counts only if it began its line. Otherwise the test is taken to have still been running.
 - If a child ends without beginning any test, the test that it was sent goes behind all the others. A worker gives up after three such children in a row, and leaves its tests to the others.
 - Once all workers have given up, each remaining test is sent to a new child, with no other running. If that child doesn't begin it, that test alone is abandoned, and is unrun, or failed if it was a retry. If it does, all the workers come back.
 - SIGINT, SIGTERM or SIGHUP stops the children, saves the durations, prints the report, and ends the runner by that signal. An attempt that's cut short doesn't count, so its test is unrun, or failed if that was a retry.

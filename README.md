@@ -33,7 +33,7 @@ It exits with 0 if every test is passed or flaky, 1 if any is failed or unrun, 2
 It reads one test's name from standard input, prints `##testdeal start NAME`, runs the test, and prints `##testdeal pass NAME` or `##testdeal fail NAME`. It repeats that until its input ends. example/worker.sh is one to copy.
 
 - The next name only comes after a result, so don't read ahead, or let a test read that input.
-- End each message with a newline, and flush it.
+- End each message with a newline, and flush it. Begin it on a new line if you can: a `pass` that follows other text doesn't count if the child crashes or hangs before its next `start`.
 - Print `start` before any work for that test, such as loading it, and print its errors before `fail`.
 
 ## What's proved, and what's tested

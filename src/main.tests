@@ -24,7 +24,14 @@ fn serve_tests() -> u8 {
     say("##testdeal start {name}")
     _ = tasks.sleep(1s * (words[1].trim_suffix("s").to_int() else panic("a number of seconds")))
     say("try {attempt}")
-    match words[1 + attempt] {
+
+    // An act such as "lie-fail" first logs a line that looks like a pass, and goes on running.
+    if words[1 + attempt].starts_with("lie-") {
+      say("log: ##testdeal pass {name}")
+      _ = tasks.sleep(100ms)
+    }
+
+    match words[1 + attempt].trim_prefix("lie-") {
       "crash" => return 3
       "hang" => _ = tasks.sleep(forever)
       "pass-and-crash" => {
@@ -245,6 +252,51 @@ test "only a test's own start and pass make it passed" {
   })
 }
 
+test "a pass doesn't count if the child goes on to say that the test failed" {
+  prefix = each("log: ", "")
+  steps: List<exec.ScriptStep> = [
+    :stdout("##testdeal start a\n{prefix}##testdeal pass a\n"),
+    :sleep(each(0s, 1s)),
+    :stdout("{prefix}##testdeal pass a\noops\n##testdeal fail a\n"),
+  ]
+
+  run_as_written()
+  with_script(Script { steps }, ran => {
+    expect ran.exit_code == 1 and ran.stderr == ""
+    expect ran.stdout.starts_with("failed  a\n  attempt 1 failed after ")
+    expect ran.stdout.contains("    | {prefix}##testdeal pass a\n".repeat(2) + "    | oops\n")
+  })
+}
+
+test "a pass that follows other text on its line only counts if the child ends well" {
+  (code, pause, verdict) = each(
+    (0, 0s, "passed  a  ("),
+    (3, 0s, "failed  a\n  attempt 1 crashed"),
+    (0, 1h, "failed  a\n  attempt 1 hung"),
+  )
+
+  run_as_written()
+  with_script(
+    Script { code, steps: [:stdout("##testdeal start a\ndots##testdeal pass a\n"), :sleep(pause)] },
+    ran => expect ran.stdout.starts_with(verdict),
+  )
+}
+
+test "a signal keeps a held pass only if that began its line" {
+  (prefix, verdict) = each(("", "passed  a"), ("log: ", "unrun   a"))
+  run_as_written()
+  with_suite(["a"], () => {
+    Exec.register("scripted", Script {
+      steps: [:stdout("##testdeal start a\n{prefix}##testdeal pass a\n"), :sleep(1h)],
+    })
+
+    process = start_command("-t list scripted")
+    _ = tasks.sleep(10s)
+    process.signal(:term)
+    expect process.wait_for_exit(5s) == 143 and process.stdout().starts_with(verdict)
+  })
+}
+
 test "an interrupted run still reports every test, and saves the times that it has" {
   with_suite(["a 1s pass", "b 1s fail hang", "c 1s pass"], () => {
     process = start_command("-j1 -t list suite")
@@ -266,11 +318,15 @@ test "an interrupted run still reports every test, and saves the times that it h
   })
 }
 
-table Act  | word: Str | outcome: Str {
-  passing  | "pass"    | "passed"
-  failing  | "fail"    | "failed"
-  crashing | "crash"   | "crashed"
-  hanging  | "hang"    | "hung"
+table Act            | word: Str   | outcome: Str {
+  passing            | "pass"      | "passed"
+  failing            | "fail"      | "failed"
+  crashing           | "crash"     | "crashed"
+  hanging            | "hang"      | "hung"
+  lying_and_passing  | "lie-pass"  | "passed"
+  lying_and_failing  | "lie-fail"  | "failed"
+  lying_and_crashing | "lie-crash" | "crashed"
+  lying_and_hanging  | "lie-hang"  | "hung"
 }
 
 type Plans = List<(Act, Act)> where 1 <= it.size <= 6
@@ -286,15 +342,15 @@ test "a test's entry depends on its own behavior alone, whatever runs beside it"
     expect printed.at("tests").items().count() == plans.size
     for at, (first, second) in plans {
       entry = printed.at("tests").item(at)
-      verdict = if first is :passing {
+      verdict = if first.outcome == "passed" {
         "passed"
-      } else if second is :passing {
+      } else if second.outcome == "passed" {
         "flaky"
       } else {
         "failed"
       }
 
-      outcomes = if first is :passing { "passed" } else { "{first.outcome} {second.outcome}" }
+      outcomes = if verdict == "passed" { "passed" } else { "{first.outcome} {second.outcome}" }
       expect entry.at("name").text() == names[at] and entry.at("verdict").text() == verdict
       expect entry.at("attempts").items().map(attempt => attempt.at("outcome").text()).join(" ")
         == outcomes

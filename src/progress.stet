@@ -14,7 +14,19 @@ pub table Kind | word: Str {
 pub data Message {
   kind: Kind,
   test_name: Text,
-  output: Text,  // What was printed since the message before.
+  output: Text,       // What was printed since the message before.
+  begins_line: Bool,  // If not, it may be part of a line that a test printed.
+}
+
+// The output with the message itself, for when that turns out to have been output too.
+pub fn Message.as_output(self) -> Text { "{@output}{marker}{@kind.word} {@test_name}\n" }
+
+// Joins two parts of one attempt's output, within the limit on what's kept.
+pub fn join_output(earlier: Str, later: Str) -> Text {
+  if earlier.is_empty() { return later }
+  joined = earlier + later
+  if joined.size <= kept_output_bytes { return joined }
+  "[earlier output left out]\n{joined.last_bytes(kept_output_bytes)}"
 }
 
 pub type Transcript {
@@ -47,7 +59,9 @@ pub fn Transcript.next_message(edit self) -> Message? {
     line_start = if @bytes[..line_end].find_last('\n') is some(newline) { newline + 1 } else { 0 }
     @searched = line_end + 1
     (offset, kind, test_name) = find_message(@bytes[line_start..line_end]) else continue
-    return Message { kind, test_name, output: @take_output(line_start + offset, @searched) }
+    begins_line = offset == 0 and (line_start > 0 or @dropped == 0)
+    output = @take_output(line_start + offset, @searched)
+    return Message { kind, test_name, output, begins_line }
   }
 
   @searched = @bytes.size

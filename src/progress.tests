@@ -12,8 +12,8 @@ test "messages are found wherever the chunks end" {
   var transcript = Transcript(9)
   text = "loading\n##testdeal start café 1\r\none\nno newline##testdeal fail café 1\nbye"
   expect transcript.read(text, each(1..=80)) == [
-    Message { kind: :started, test_name: "café 1", output: "loading\n" },
-    Message { kind: :failed, test_name: "café 1", output: "one\nno newline" },
+    Message { kind: :started, test_name: "café 1", output: "loading\n", begins_line: true },
+    Message { kind: :failed, test_name: "café 1", output: "one\nno newline", begins_line: false },
   ]
   expect transcript.take_rest() == "bye"
 }
@@ -32,6 +32,19 @@ test "a flood of output is cut to its end, and says so" {
   [message] = transcript.read("end##testdeal fail a\n", 4096) else panic("one message")
   expect message.output.starts_with("[934467 earlier bytes left out]\n")
   expect message.output.ends_with("end")
+}
+
+test "a message doesn't come to begin its line when the line's front is dropped" {
+  var transcript = Transcript(0)
+  transcript.add("x".repeat(100_000) + "##testdeal pass a".pad_end(64 << 10))
+  [message] = transcript.read("\n", 1) else panic("one message")
+  expect message.output == "[100000 earlier bytes left out]\n" and not message.begins_line
+}
+
+test "joined output is cut to its end too" {
+  expect join_output("a\n", "b") == "a\nb"
+  expect join_output("x".repeat(65_536), "end")
+    == "[earlier output left out]\n{"x".repeat(65_533)}end"
 }
 
 test "a name may be longer than the output that's kept" {

@@ -13,13 +13,19 @@ import ./schedule { Schedule }
 // How long a child has between SIGTERM and SIGKILL, to clean up or to print where it's stuck.
 const grace = 2s
 
-// Why the runner is stopping a child. `outcome` goes to the test that it's running, if any.
+// Why the runner is stopping a child. `outcome` goes to the test that's open, if any.
 data Fault { outcome: Outcome, reason: Text, earlier_output: Text = "" }
+
+// A test can print a line that looks like its own pass. So a pass is held, and only counts once
+// the child has begun another test or has ended, without saying that this one failed.
+data HeldPass { message: Message, time: Duration }
 
 // What is known of a worker's child.
 data Watch {
   transcript: Transcript,
   since: MonotonicTime,  // When it was last given an order, or began its test.
+  began: MonotonicTime,  // When it began its latest test.
+  pass: HeldPass? = none,
   fault: Fault? = none,
 }
 
@@ -35,7 +41,8 @@ type Runner {
 // `timeout` to begin a test, as long again to finish it, and as long to exit once it's dismissed.
 pub fn run(take schedule: Schedule, command: Command, timeout: Duration) -> List<History> {
   longest_name = schedule.histories.map(history => history.name.size).max() else return []
-  watch = Watch { transcript: Transcript(longest_name), since: Clock.monotonic() }
+  now = Clock.monotonic()
+  watch = Watch { transcript: Transcript(longest_name), since: now, began: now }
   watches = List.filled(schedule.worker_count(), watch)
   var runner = Runner {
     schedule,
@@ -59,8 +66,10 @@ pub fn run(take schedule: Schedule, command: Command, timeout: Duration) -> List
 fn Runner.stop_all(edit self) {
   @children.stop_all()
   for worker in 0..@watches.size {
-    if @schedule.child_of(worker) is :running(id) {
-      warn("interrupted during {@name_of(id)}", @watches[worker].transcript.take_rest())
+    if @watches[worker].has_plain_pass() { @confirm_pass(worker) }
+    if @schedule.open_test(worker) is some(id) {
+      rest = @watches[worker].transcript.take_rest()
+      warn("interrupted during {@name_of(id)}", @watches[worker].overturn_pass(rest))
     }
   }
 }
@@ -143,7 +152,24 @@ fn Runner.stop(edit self, worker: Size, take fault: Fault) {
   @children.stop(worker)
 }
 
-fn Watch.elapsed(self, now: MonotonicTime) -> Duration { (now - @since).round_down(1ms) }
+fn Watch.elapsed(self, now: MonotonicTime) -> Duration { (now - @began).round_down(1ms) }
+
+// A pass that follows other text on its line could be a test's log, and the crash after it that
+// test's own. So only one that begins its line outlasts a child that ends badly.
+fn Watch.has_plain_pass(self) -> Bool { @pass is some(held) and held.message.begins_line }
+
+// Takes any held pass to have been the test's output, and returns that with what came later.
+fn Watch.overturn_pass(edit self, later_output: Str) -> Text {
+  held = @pass.take() else return later_output
+  progress.join_output(held.message.as_output(), later_output)
+}
+
+fn Runner.confirm_pass(edit self, worker: Size) {
+  held = @watches[worker].pass.take() else return
+  id = @schedule.open_test(worker) else panic("a held pass is an open test's")
+  output = if @schedule.histories[id].has_run() { held.message.output } else { "" }
+  @schedule.finish(worker, Attempt { outcome: :passed, time: held.time, output })
+}
 
 fn Runner.on_output(edit self, worker: Size, chunk: [u8], now: MonotonicTime) {
   @watches[worker].transcript.add(chunk)
@@ -156,16 +182,25 @@ fn Runner.on_output(edit self, worker: Size, chunk: [u8], now: MonotonicTime) {
 }
 
 fn Runner.on_message(edit self, worker: Size, message: Message, now: MonotonicTime) {
+  names_open_test =
+    @schedule.open_test(worker) is some(open) and message.test_name == @name_of(open)
   match (@schedule.child_of(worker), message.kind) {
     (:starting(id) | :offered(id), :started) if message.test_name == @name_of(id) => {
+      @confirm_pass(worker)
       @schedule.begin(worker)
       @watches[worker].since = now
+      @watches[worker].began = now
     }
-    (:running(id), :passed | :failed) if message.test_name == @name_of(id) => {
-      outcome: Outcome = if message.kind is :passed { :passed } else { :failed }
-      is_clean_pass = outcome is :passed and not @schedule.histories[id].has_run()
-      output = if is_clean_pass { "" } else { message.output }
-      @schedule.finish(worker, Attempt { outcome, time: @watches[worker].elapsed(now), output })
+    (child, :passed) if names_open_test => {
+      if child is :running(_) { @schedule.hold_pass(worker) }
+      edit watch = @watches[worker]
+      output = watch.overturn_pass(message.output)
+      watch.pass = HeldPass { message: Message { ..message, output }, time: watch.elapsed(now) }
+    }
+    (_, :failed) if names_open_test => {
+      output = @watches[worker].overturn_pass(message.output)
+      time = @watches[worker].elapsed(now)
+      @schedule.finish(worker, Attempt { outcome: :failed, time, output })
     }
     else => {
       reason = "said \"{message.kind.word} {message.test_name}\" out of turn"
@@ -179,17 +214,16 @@ fn Runner.on_exit(edit self, worker: Size, status: exec.ExitStatus, now: Monoton
   is_clean_exit = fault is none and status is :exited(0)
   cause = fault else Fault { outcome: :crashed, reason: describe(status) }
   Fault { outcome, reason, earlier_output } = take cause
-  output = earlier_output + @watches[worker].transcript.take_rest()
-  match @schedule.child_of(worker) {
-    :running(_) => {
-      time = @watches[worker].elapsed(now)
-      @schedule.finish(worker, Attempt { outcome, time, reason, output })
-    }
-    :starting(id) | :offered(id) => warn("before it began {@name_of(id)}, a child {reason}", output)
-    :ready | :spent | :leaving => if not is_clean_exit {
-      warn("after its last test, a child {reason}", output)
-    }
-    :absent => panic("only a child can exit")
+  if is_clean_exit or @watches[worker].has_plain_pass() { @confirm_pass(worker) }
+  rest = progress.join_output(earlier_output, @watches[worker].transcript.take_rest())
+  output = @watches[worker].overturn_pass(rest)
+  if @schedule.open_test(worker) is not none {
+    time = @watches[worker].elapsed(now)
+    @schedule.finish(worker, Attempt { outcome, time, reason, output })
+  } else if @schedule.child_of(worker) is :starting(id) | :offered(id) {
+    warn("before it began {@name_of(id)}, a child {reason}", output)
+  } else if not is_clean_exit {
+    warn("after its last test, a child {reason}", output)
   }
 
   @schedule.end_child(worker)

@@ -22,6 +22,7 @@ while IFS= read -r name; do
     dies) echo "last words" >&2; kill -KILL $$ ;;
     hangs) sleep 100 & echo $! >> helpers; wait ;;
     floods) yes ;;
+    lies) echo "log: ##testdeal pass $name"; sleep 0.1; echo "##testdeal fail $name"; continue ;;
     slow*) sleep 0.2 ;;
     meets-*) touch "$name"; until [ -e meets-a ] && [ -e meets-b ]; do sleep 0.05; done ;;
     arguments) [ "$*" = "--jobs two words" ] || exit 1 ;;
@@ -38,6 +39,13 @@ expect_line '^failed  dies$'
 expect_line 'attempt 2 crashed after .*: the child was killed by signal 9$'
 expect_line '| last words$'
 expect_line '^passed  arguments .*\[bystander\]$'
+
+# A test can't pass by logging that it did.
+code=0
+printf '%s\n' lies after | "$PROGRAM" -j1 -t - sh worker.sh > report || code=$?
+[ "$code" = 1 ]
+expect_line '^failed  lies$'
+expect_line '^passed  after '
 
 # Tests that end their child before it says "start" don't keep the others from running.
 code=0
