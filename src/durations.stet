@@ -23,9 +23,25 @@ pub fn Durations.estimate(self, names: [Text]) -> List<Test> {
   })
 }
 
+spec fn was_timed(name: Text, histories: [History]) -> Bool {
+  any history in histories { history.name == name and history.attempts.size > 0 }
+}
+
+// Whether every test with no attempt in `histories` has the time that it had, or still has none.
+spec fn keeps_untimed(after: Durations, before: Durations, histories: [History]) -> Bool {
+  every name: Text {
+    was_timed(name, histories) or after.milliseconds.get(name) == before.milliseconds.get(name)
+  }
+}
+
 // A pass replaces the saved time. Any other attempt may have stopped early, so it can only raise
 // it.
 fn Durations.learn(edit self, histories: [History]) {
+  claim keeps_untimed(self, old self, histories)
+
+  // Every test that ran has a time.
+  claim every history in histories { not history.has_run() or @milliseconds.has(history.name) }
+
   for history in histories {
     for attempt in history.attempts {
       ms = attempt.time.ms()
@@ -42,14 +58,27 @@ pub fn load(path: Path) -> Durations {
 
 // Reads the file again, since another run may have saved its own times since this one began.
 pub fn save(path: Path, histories: [History]) {
-  io.update(path, contents => {
-    var durations = if contents is some(saved) {
-      json.decode_saved<Durations>(saved)
-    } else {
-      Durations {}
-    }
+  // `update` takes turns with other runs, and replaces the file all at once.
+  claim never uses files except [io.update]
 
-    durations.learn(histories)
-    concat([json.pretty(json.encode(durations)), "\n"])
-  })
+  io.update(path, contents => updated_file(contents, histories))
+}
+
+fn updated_file(contents: [u8]?, histories: [History]) -> List<u8> {
+  // A file that can't be read isn't replaced, and whoever reads the new one finds the other times.
+  claim if succeeds and contents is some(saved) {
+    json.decode_saved<Durations>(saved) returns before
+      and if json.decode_saved<Durations>(result) returns after {
+        keeps_untimed(after, before, histories)
+      }
+  }
+
+  var durations = if contents is some(saved) {
+    json.decode_saved<Durations>(saved)
+  } else {
+    Durations {}
+  }
+
+  durations.learn(histories)
+  concat([json.pretty(json.encode(durations)), "\n"])
 }

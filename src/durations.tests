@@ -1,3 +1,4 @@
+import system { FakeDisk }
 import ./results { Attempt, Outcome }
 
 fn expected_times(past: Durations, names: [Text]) -> List<Duration> {
@@ -32,4 +33,42 @@ test "a pass replaces the saved time, and a failure only raises it" {
 test "an unrun test keeps its time, or stays without one" {
   expect saved_after(500, []) == 500
   expect saved_after(none, []) is none
+}
+
+// With few names, runs often overlap. These also need care in JSON.
+const odd_names: List<Text> = ["a", "A", "a b", "\"a\"\\", "é\u{0}\u{2028}", "milliseconds"]
+
+type NameIndex = Int where 0 <= it < 6
+type Listing = List<(NameIndex, List<(Outcome, u16)>)> where it.size <= 6
+type Runs = List<Listing> where it.size <= 5
+
+test "after any runs, the file has the times that a plain list has" (runs: Runs)
+    with Fs, Disk, FileInfo, FileControl = FakeDisk.new() {
+  var model: [Int?; 6] = [none; 6]
+  for listing in runs {
+    var histories = List<History>()
+    for (at, attempts) in listing {
+      var history = History(odd_names[at])
+      for (outcome, ms) in attempts {
+        history.add(Attempt { outcome, time: Duration.from_ms(ms) })
+        model[at] = if outcome is :passed { Int(ms) } else { max(Int(ms), model[at] else 0) }
+        if outcome is :passed { break }
+      }
+
+      histories.push(history)
+    }
+
+    save("times.json", histories)
+    saved = load("times.json").milliseconds
+    expect saved.size == model.count(ms => ms is not none)
+    for at, name in odd_names { expect saved.get(name) == model[at] }
+  }
+}
+
+test "a file that was damaged during the run, or that a later version wrote, is left alone"
+    with Fs, Disk, FileInfo, FileControl = FakeDisk.new() {
+  contents = each("", `{"milliseconds": {"old": 7`, `{"milliseconds": {"old": 7}, "more": 1}`)
+  io.save("times.json", contents)
+  expect save("times.json", [History("a")]) fails json.Error { .. }
+  expect io.read_text("times.json") == contents
 }

@@ -25,3 +25,10 @@ awk '/^[a-z]/ { print $2 }' report | cmp - list
 { cat list; grep -E '(000|777)$' list; } | sort > expected
 sort began | cmp - expected
 [ "$(grep -c '^    "' test-durations.json)" = 100000 ]
+
+# A run of one new test keeps all of those times.
+cp test-durations.json before
+echo new | "$PROGRAM" -t - sh worker.sh > report
+grep -q '^    "new": ' test-durations.json
+tr -d , < before > expected
+grep -v '^    "new": ' test-durations.json | tr -d , | cmp - expected
