@@ -15,6 +15,9 @@ pub Durations is Json { is_saved = true }
 
 // Gives each test its expected time. A new test is taken to be like the median of the others.
 pub fn Durations.estimate(self, names: [Text]) -> List<Test> {
+  claim result.size == names.size
+  claim every at, estimate in result { estimate.name == names[at] }
+
   known = names.filter_map(name => copy @milliseconds.get(name)).sorted()
   median = if known.is_empty() { first_guess_ms } else { known[known.size / 2] }
   names.map(name => Test {

@@ -48,7 +48,20 @@ fn Options.durations_path(self) -> Path {
   if @durations is some(file) { file.path() } else { "test-durations.json" }
 }
 
+// The report is made of exactly the tests that were read from the list.
+claim before report.Report.new(histories) {
+  any test_list.parse(_) returned names { results.are_named(histories, names) }
+}
+
 fn plan(options: Options) -> Schedule {
+  claim before test_list.parse(text) {
+    any io.Reader.read_all(_, _) returned all { text.bytes == all }
+  }
+
+  claim if succeeds {
+    any test_list.parse(_) returned names { results.are_named(result.histories, names) }
+  }
+
   listing = io.reader_or_stdin(options.tests.path()).read_all()
   names = test_list.parse(listing.utf8() else fail error.other("the test list isn't UTF-8"))
 
@@ -65,6 +78,14 @@ fn plan(options: Options) -> Schedule {
 
 // Saves the durations and prints the report, each even if the other fails. Returns the exit code.
 fn conclude(options: Options, histories: [History]) -> u8 {
+  claim if result == 0 { histories.all(history => history.has_passed()) }
+
+  // Whatever else fails, the report is printed, and just once.
+  claim io.write_stdout.calls.size == 1
+  claim before io.write_stdout(printed) {
+    printed == Report(histories).to_text().bytes or printed == Report(histories).to_json().bytes
+  }
+
   var exit_code: u8 = if results.is_success(histories) { 0 } else { exit_tests_failed }
   durations.save(options.durations_path(), histories) catch e {
     exit_code = complain(exit_not_written, "can't save the durations: {e}")
@@ -83,6 +104,8 @@ fn complain(exit_code: u8, message: Str) -> u8 {
 }
 
 fn main() -> u8 {
+  claim after runner.run(_, _, _) returned _ { conclude called }
+
   options = cli.read<Options>("testdeal") catch e { return cli.report(e) }
   schedule = plan(options) catch e { return complain(exit_bad_input, "{e}") }
   command = exec.any_program(options.program.setting(), options.arguments.texts())

@@ -71,6 +71,15 @@ pub fn History.verdict(self) -> Verdict {
   if @attempts.size == 1 { :passed } else { :flaky }
 }
 
+// Whether there's one history for each of the names, in their order.
+pub spec fn are_named(histories: [History], names: [Text]) -> Bool {
+  histories.size == names.size and every at, history in histories { history.name == names[at] }
+}
+
+pub spec fn are_same_tests(after: [History], before: [History]) -> Bool {
+  after.size == before.size and every at, history in after { history.name == before[at].name }
+}
+
 pub fn is_success(histories: [History]) -> Bool {
   // A suite is never green while one of its tests has yet to pass, nor red once they all have.
   claim result == histories.all(history => history.has_passed())

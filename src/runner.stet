@@ -36,10 +36,16 @@ type Runner {
   children: Children<Size>,  // By worker.
   watches: List<Watch>,      // By worker.
 }
+  claim every method {
+    results.are_same_tests(@schedule.histories, old @schedule.histories)
+  }
 
 // Runs tests until none is left that a worker will take, or this task is canceled. A child gets
 // `timeout` to begin a test, as long again to finish it, and as long to exit once it's dismissed.
 pub fn run(take schedule: Schedule, command: Command, timeout: Duration) -> List<History> {
+  // Even if the run is canceled, every test comes back.
+  claim results.are_same_tests(result, (old schedule).histories)
+
   longest_name = schedule.histories.map(history => history.name.size).max() else return []
   now = Clock.monotonic()
   watch = Watch { transcript: Transcript(longest_name), since: now, began: now }

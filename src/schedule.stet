@@ -48,6 +48,12 @@ pub type Schedule {
       == Int(0 <= id < @histories.size and is_owed_a_run(@histories[id], @retries))
   }
   claim every history in @histories { history.attempts.size <= 1 + @retries }
+  // No test is ever added, dropped or renamed.
+  claim every method {
+    results.are_same_tests(@histories, old @histories)
+      and @retries == old @retries
+      and @workers.size == old @workers.size
+  }
 
 pub spec fn is_owed_a_run(history: History, retries: Size) -> Bool {
   history.is_due(retries) and not history.is_abandoned
