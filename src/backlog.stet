@@ -10,6 +10,7 @@ pub type Backlog {
   batches: List<Batch>,            // By worker.
   postponed: Deque<TestId> = Deque(),
 }
+  claim every method { @batch_count() == old @batch_count() }
 
 spec fn copies_in(batches: [Batch], id: Int) -> Int {
   batches.sum(batch => batch.tests.count(each => each == id))
@@ -22,6 +23,8 @@ pub spec fn Backlog.copies(self, id: Int) -> Int {
   copies_in(@batches, id) + @postponed.count(each => each == id)
 }
 
+pub spec fn Backlog.batch_count(self) -> Int { @batches.size }
+
 proof fn each_id_once(ids: [TestId], id: Int) {
   require every at, each in ids { each == at }
   claim ids.count(each => each == id) == Int(0 <= id < ids.size)
@@ -32,6 +35,7 @@ proof fn each_id_once(ids: [TestId], id: Int) {
 // Deals the tests longest first, each to the batch with the least work so far.
 pub fn Backlog.deal(expected_times: [Duration], worker_count: Size) -> Backlog {
   require worker_count > 0
+  claim result.batch_count() == worker_count
   claim every other: Int {
     result.copies(other) == Int(0 <= other < expected_times.size)
   }

@@ -354,6 +354,16 @@ test "a test's entry depends on its own behavior alone, whatever runs beside it"
       expect entry.at("name").text() == names[at] and entry.at("verdict").text() == verdict
       expect entry.at("attempts").items().map(attempt => attempt.at("outcome").text()).join(" ")
         == outcomes
+
+      // Only a crash or a hang in another test's first attempt makes a bystander. With one worker,
+      // that has to be an earlier test.
+      is_bystander = entry.at("bystander").bool() == true
+      others = if jobs == 1 { copy plans[..at] } else { plans[..at] + plans[at + 1..] }
+      if is_bystander {
+        expect others.any(other => other.0.outcome is "crashed" | "hung")
+      }
+
+      if jobs == 1 and others.any(other => other.0 is :crashing | :hanging) { expect is_bystander }
     }
   })
 }

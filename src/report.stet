@@ -16,6 +16,7 @@ pub fn Report.new(histories: [History]) -> Report {
     entry.name == histories[at].name
       and entry.attempts == histories[at].attempts
       and entry.verdict == histories[at].verdict()
+      and entry.bystander == histories[at].is_bystander
   }
 
   Report {

@@ -37,7 +37,7 @@ pub type Schedule {
   workers: List<Worker>,
   false_starts_in_a_row: List<Size>,  // By worker.
 }
-  claim @false_starts_in_a_row.size == @workers.size
+  claim @false_starts_in_a_row.size == @backlog.batch_count() == @workers.size
   claim every worker in @workers {
     worker.unconfirmed is none or worker.child is :offered(_) | :ready | :spent | :leaving
   }
@@ -69,7 +69,10 @@ pub fn Schedule.new(tests: [Test], worker_count: Size, retries: Size) -> Schedul
   require worker_count > 0
   claim result.retries == retries and result.histories.size == tests.size
   claim every id, history in result.histories {
-    history.name == tests[id].name and history.attempts.is_empty()
+    history.name == tests[id].name
+      and history.attempts.is_empty()
+      and not history.is_bystander
+      and not history.is_abandoned
   }
 
   Schedule {
@@ -183,6 +186,8 @@ pub fn Schedule.finish(edit self, worker: Size, take attempt: Attempt) {
   claim @histories.size == old @histories.size and @retries == old @retries
   claim every other, before in old @histories {
     @histories[other].name == before.name
+      and @histories[other].is_bystander == before.is_bystander
+      and @histories[other].is_abandoned == before.is_abandoned
       and if old @open_test(worker) == other {
         @histories[other].attempts == before.attempts + [old attempt]
       } else {
@@ -216,6 +221,19 @@ pub fn Schedule.end_child(edit self, worker: Size) {
       == (before.is_abandoned or old (@child_of(worker) == :starting(id) and @has_given_up(worker)))
   }
 
+  // The new bystanders are exactly the tests that were counting on this child, and hadn't begun.
+  claim every id, before in old @histories {
+    @histories[id].is_bystander
+      == (before.is_bystander or (before.attempts.is_empty() and old @is_counting_on(worker, id)))
+  }
+
+  // So the mark never goes to a test that another child has, or to one that's done.
+  claim every id, before in old @histories {
+    if @histories[id].is_bystander and not before.is_bystander {
+      @backlog.copies(id) == 1 or old @child_of(worker) == :starting(id)
+    }
+  }
+
   match @child_of(worker) {
     :starting(id) => {
       if @has_given_up(worker) {
@@ -226,8 +244,10 @@ pub fn Schedule.end_child(edit self, worker: Size) {
         @false_starts_in_a_row[worker] += 1
       }
 
-      @histories[id].note_lost_child()
-      mark_bystanders(edit @histories, @backlog.batch_of(worker))
+      if not @histories[id].has_run() {
+        @histories[id].note_lost_child()
+        mark_bystanders(edit @histories, @backlog.batch_of(worker))
+      }
     }
     :offered(id) => {
       @backlog.put_first(worker, id)
@@ -241,6 +261,18 @@ pub fn Schedule.end_child(edit self, worker: Size) {
   @workers[worker].child = :absent
 }
 
+// Whether the worker's child was sent the test, or was going to be. A child that's been dismissed,
+// or was started for a retry, wasn't going to run any of the batch.
+spec fn Schedule.is_counting_on(self, worker: Size, id: Int) -> Bool {
+  is_in_batch = @backlog.batch_of(worker).any(each => each == id)
+  match @child_of(worker) {
+    :starting(sent) => @histories[sent].attempts.is_empty() and (sent == id or is_in_batch)
+    :offered(sent) => sent == id or is_in_batch
+    :ready => is_in_batch
+    :absent | :running(_) | :spent | :leaving => false
+  }
+}
+
 spec fn has_same_attempts(after: [History], before: [History]) -> Bool {
   after.size == before.size and every id, history in after {
     history.name == before[id].name and history.attempts == before[id].attempts
@@ -250,6 +282,17 @@ spec fn has_same_attempts(after: [History], before: [History]) -> Bool {
 fn mark_bystanders(edit histories: [History], batch: Deque<TestId>) {
   claim has_same_attempts(histories, old histories)
   claim every id, history in histories { history.is_abandoned == (old histories)[id].is_abandoned }
+  claim every id, before in old histories {
+    histories[id].is_bystander
+      == (before.is_bystander or (before.attempts.is_empty() and batch.any(each => each == id)))
+  }
 
-  for id in batch { histories[id].note_lost_child() }
+  for at, id in batch {
+    invariant every other, before in old histories {
+      histories[other].is_bystander
+        == (before.is_bystander or (before.attempts.is_empty() and batch.items()[..at].has(other)))
+    }
+
+    histories[id].note_lost_child()
+  }
 }

@@ -39,6 +39,18 @@ test "a crash between two tests costs neither, even with no retries" {
   expect schedule.histories.map(history => history.is_bystander) == [false, false, true, false]
 }
 
+test "a retry's child has no batch, so losing it makes no bystanders" {
+  var schedule = schedule_of(2, 1)
+  expect schedule.next_order(0) == :start_child(0)
+  schedule.play(0, :failed)
+  expect schedule.next_order(0) == :dismiss
+  schedule.end_child(0)
+  expect schedule.next_order(0) == :start_child(0)
+  if each(false, true) { schedule.play(0, :crashed) }
+  schedule.end_child(0)
+  expect not schedule.histories.any(history => history.is_bystander)
+}
+
 test "a worker gives up after three false starts, and another takes its tests" {
   var schedule = schedule_of(3, 2)
   for id in [0, 2, 1] {
@@ -88,7 +100,7 @@ data FakeChild {
   is_dismissed: Bool = false,
 }
 
-// Plays the children, and keeps its own books, from the schedule's orders alone.
+// Plays the children, and keeps its own books, from the schedule's orders and batches alone.
 data Referee {
   schedule: Schedule,
   retries: Size,
@@ -96,6 +108,7 @@ data Referee {
   outcomes: List<List<Outcome>>,
   false_starts: [Size; 3] = [0, 0, 0],  // In a row, by worker.
   abandoned: Set<TestId> = Set(),
+  bystanders: Set<TestId> = Set(),
   is_loadable: List<Bool>,  // By test. If it isn't, every child dies before beginning it.
 }
 
@@ -179,6 +192,13 @@ fn Referee.move(edit self, worker: Size, move: Move) {
   }
 
   if dies or child.is_dismissed {
+    if not child.is_dismissed and not child.is_retry {
+      if child.holds_test { @bystanders.add(id) }
+      for waiting in @schedule.backlog.batch_of(worker) {
+        if @outcomes[waiting].is_empty() { @bystanders.add(waiting) }
+      }
+    }
+
     @schedule.end_child(worker)
     @children[worker] = none
   }
@@ -219,6 +239,7 @@ test "the rules hold however three workers' children interleave, fail and die" (
   expect not referee.is_any_waiting()
   for id, history in referee.schedule.histories {
     expect history.is_abandoned == referee.abandoned.has(id)
+    expect history.is_bystander == referee.bystanders.has(id)
   }
 
   recorded = referee.schedule.histories.map(history => history.attempts.map(each => each.outcome))
