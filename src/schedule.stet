@@ -41,6 +41,7 @@ pub type Schedule {
   claim every worker in @workers {
     worker.unconfirmed is none or worker.child is :offered(_) | :ready | :spent | :leaving
   }
+  claim every count in @false_starts_in_a_row { count <= max_false_starts }
   // A test that's owed a run is in exactly one place, in line or with a child. Any other is in
   // none.
   claim every id: Int {
@@ -54,6 +55,40 @@ pub type Schedule {
       and @retries == old @retries
       and @workers.size == old @workers.size
   }
+  // Every order and every event brings the end nearer, so there can't be endlessly many.
+  claim every method except [next_order] { @distance_to_end() < old @distance_to_end() }
+
+// Three counts that can't go below 0, compared in order: the attempts that may still be made, the
+// false starts that workers may still make, and the steps until each child next uses one of those.
+pub spec fn Schedule.distance_to_end(self) -> (Int, Int, Int) {
+  claim result.0 >= 0 and result.1 >= 0 and result.2 >= 0
+
+  (
+    @histories.sum(history => chances_left(history, @retries))
+      + @workers.count(worker => not has_open_test(worker)),
+    @false_starts_in_a_row.sum(count => max_false_starts - count),
+    @workers.sum(worker => steps_left(worker.child)),
+  )
+}
+
+// An attempt counts twice, since it's both begun and finished.
+spec fn chances_left(history: History, retries: Size) -> Int {
+  2 * (1 + retries - history.attempts.size) + Int(not history.is_abandoned)
+}
+
+spec fn has_open_test(worker: Worker) -> Bool {
+  worker.child is :running(_) or worker.unconfirmed is not none
+}
+
+spec fn steps_left(child: ChildState) -> Int {
+  match child {
+    :running(_) => 4
+    :ready | :spent => 3
+    :offered(_) | :leaving => 2
+    :absent => 1
+    :starting(_) => 0
+  }
+}
 
 pub spec fn is_owed_a_run(history: History, retries: Size) -> Bool {
   history.is_due(retries) and not history.is_abandoned
@@ -105,6 +140,12 @@ fn Schedule.may_start_child(self, worker: Size) -> Bool {
 // Returns what the worker has to do now, if anything, and takes it as done.
 pub fn Schedule.next_order(edit self, worker: Size) -> Order? {
   claim @histories == old @histories and @retries == old @retries
+
+  claim if result is none {
+    @distance_to_end() == old @distance_to_end()
+  } else {
+    @distance_to_end() < old @distance_to_end()
+  }
 
   // The test that's handed out is the one that the child is then known to hold.
   claim if result is some(:start_child(id)) {
