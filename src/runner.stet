@@ -8,7 +8,7 @@ import tasks
 import ./backlog { TestId }
 import ./progress { Message, Transcript }
 import ./results { Attempt, History, Outcome }
-import ./schedule { Schedule }
+import ./schedule { Schedule, is_owed_a_run }
 
 // How long a child has between SIGTERM and SIGKILL, to clean up or to print where it's stuck.
 const grace = 2s
@@ -36,8 +36,13 @@ type Runner {
   children: Children<Size>,  // By worker.
   watches: List<Watch>,      // By worker.
 }
+  claim @watches.size == @schedule.worker_count()
+  claim every worker, watch in @watches {
+    watch.fault is none or @schedule.child_of(worker) is not :absent
+  }
   claim every method {
     results.are_same_tests(@schedule.histories, old @schedule.histories)
+      and @schedule.retries == old @schedule.retries
   }
 
 // Runs tests until none is left that a worker will take, or this task is canceled. A child gets
@@ -45,6 +50,12 @@ type Runner {
 pub fn run(take schedule: Schedule, command: Command, timeout: Duration) -> List<History> {
   // Even if the run is canceled, every test comes back.
   claim results.are_same_tests(result, (old schedule).histories)
+
+  // Unless it's canceled, it goes on until each test has passed, used its retries or been
+  // abandoned.
+  claim if not is_interrupted returned true {
+    every history in result { not is_owed_a_run(history, (old schedule).retries) }
+  }
 
   longest_name = schedule.histories.map(history => history.name.size).max() else return []
   now = Clock.monotonic()
@@ -58,15 +69,18 @@ pub fn run(take schedule: Schedule, command: Command, timeout: Duration) -> List
     watches,
   }
 
-  while not tasks.is_canceled() {
+  while not is_interrupted() {
     runner.give_orders()
-    if runner.children.is_empty() { break }
+    if not runner.schedule.has_children() { break }
     runner.await_news()
   }
 
   runner.stop_all()
   runner.schedule.histories
 }
+
+// This is a function of its own so that `run`'s claim can name it.
+fn is_interrupted() -> Bool { tasks.is_canceled() }
 
 // A test that's cut short here has done nothing wrong, so no attempt is recorded for it.
 fn Runner.stop_all(edit self) {
@@ -83,6 +97,9 @@ fn Runner.stop_all(edit self) {
 fn Runner.name_of(self, id: TestId) -> Str { @schedule.histories[id].name }
 
 fn Runner.give_orders(edit self) {
+  // No worker sits idle while a test is waiting, unless it has given up.
+  claim every worker in 0..@schedule.worker_count() { @schedule.is_occupied(worker) }
+
   for worker in 0..@watches.size {
     if @watches[worker].fault is not none { continue }
     order = @schedule.next_order(worker) else continue
@@ -154,6 +171,8 @@ fn Runner.await_news(edit self) {
 }
 
 fn Runner.stop(edit self, worker: Size, take fault: Fault) {
+  require @schedule.child_of(worker) is not :absent
+
   @watches[worker].fault = fault
   @children.stop(worker)
 }

@@ -32,7 +32,7 @@ data Worker {
 
 pub type Schedule {
   pub readonly histories: List<History>,  // By test.
-  retries: Size,
+  pub readonly retries: Size,
   backlog: Backlog,
   workers: List<Worker>,
   false_starts_in_a_row: List<Size>,  // By worker.
@@ -41,6 +41,7 @@ pub type Schedule {
   claim every worker in @workers {
     worker.unconfirmed is none or worker.child is :offered(_) | :ready | :spent | :leaving
   }
+  claim not @workers.is_empty()
   claim every count in @false_starts_in_a_row { count <= max_false_starts }
   // A test that's owed a run is in exactly one place, in line or with a child. Any other is in
   // none.
@@ -49,6 +50,16 @@ pub type Schedule {
       == Int(0 <= id < @histories.size and is_owed_a_run(@histories[id], @retries))
   }
   claim every history in @histories { history.attempts.size <= 1 + @retries }
+  // A worker that has given up only has a child as the last resort, and then no other has one. So a
+  // test is never abandoned for lack of something that other children held.
+  claim every worker in 0..@workers.size {
+    if @false_starts_in_a_row[worker] == max_false_starts
+        and @workers[worker].child is not :absent {
+      worker == last_resort
+        and @workers[worker].child is :starting(_)
+        and every count in @false_starts_in_a_row { count == max_false_starts }
+    }
+  }
   // No test is ever added, dropped or renamed.
   claim every method {
     results.are_same_tests(@histories, old @histories)
@@ -137,6 +148,23 @@ fn Schedule.may_start_child(self, worker: Size) -> Bool {
     or (worker == last_resort and @false_starts_in_a_row.all(count => count >= max_false_starts))
 }
 
+// Whether the worker has a child, or a reason to have none.
+pub spec fn Schedule.is_occupied(self, worker: Size) -> Bool {
+  @workers[worker].child is not :absent
+    or every id: Int { @backlog.copies(id) == 0 }
+    or (@false_starts_in_a_row[worker] == 3
+      and (worker > 0 or any count in @false_starts_in_a_row { count < 3 }))
+}
+
+pub fn Schedule.has_children(self) -> Bool {
+  // If every worker has asked for work and none has a child, no test is left behind.
+  claim if not result and every worker in 0..@worker_count() { @is_occupied(worker) } {
+    every history in @histories { not is_owed_a_run(history, @retries) }
+  }
+
+  @workers.any(worker => worker.child is not :absent)
+}
+
 // Returns what the worker has to do now, if anything, and takes it as done.
 pub fn Schedule.next_order(edit self, worker: Size) -> Order? {
   claim @histories == old @histories and @retries == old @retries
@@ -163,6 +191,15 @@ pub fn Schedule.next_order(edit self, worker: Size) -> Order? {
   claim @child_of(worker) is not :ready | :spent
   claim if @child_of(worker) is :absent and @false_starts_in_a_row[worker] < 3 {
     every id: Int { @backlog.copies(id) == 0 }
+  }
+
+  claim @is_occupied(worker)
+  claim every other in 0..@worker_count() {
+    if old @is_occupied(other) { @is_occupied(other) }
+  }
+
+  claim every other in 0..@worker_count() {
+    other == worker or @child_of(other) == old @child_of(other)
   }
 
   match @child_of(worker) {
@@ -194,8 +231,9 @@ pub fn Schedule.begin(edit self, worker: Size) {
   claim @histories == old @histories and @retries == old @retries
 
   :starting(id) | :offered(id) = @child_of(worker) else panic("a test was sent")
+  is_last_resort = @has_given_up(worker)
   @workers[worker].child = :running(id)
-  if @has_given_up(worker) {
+  if is_last_resort {
     // The command works after all, so the other workers come back too.
     @false_starts_in_a_row = List.filled(@workers.size, 0)
   } else {
