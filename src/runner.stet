@@ -15,6 +15,7 @@ const grace = 2s
 
 // Why the runner is stopping a child. `outcome` goes to the test that's open, if any.
 data Fault { outcome: Outcome, reason: Text, earlier_output: Text = "" }
+  where outcome is :crashed | :hung
 
 // A test can print a line that looks like its own pass. So a pass is held, and only counts once
 // the child has begun another test or has ended, without saying that this one failed.
@@ -33,21 +34,44 @@ type Runner {
   schedule: Schedule,
   command: Command,
   timeout: Duration,
-  children: Children<Size>,  // By worker.
-  watches: List<Watch>,      // By worker.
+  children: Children<Size>,                          // By worker.
+  watches: List<Watch>,                              // By worker.
+  heard: ProofOnly<List<Message>> = proof_only([]),  // Every message that a child has printed.
 }
+  // No test has passed unless a child said so.
+  claim every history in @schedule.histories {
+    not history.has_passed() or has_pass_for(@heard, history.name)
+  }
   claim @watches.size == @schedule.worker_count()
   claim every worker, watch in @watches {
     watch.fault is none or @schedule.child_of(worker) is not :absent
+  }
+  claim every worker, watch in @watches {
+    watch.pass is none
+      or (@schedule.child_of(worker) is not :running(_)
+        and @schedule.open_test(worker) is some(id)
+        and 0 <= id < @schedule.histories.size
+        and has_pass_for(@heard, @schedule.histories[id].name))
   }
   claim every method {
     results.are_same_tests(@schedule.histories, old @schedule.histories)
       and @schedule.retries == old @schedule.retries
   }
 
+spec fn has_pass_for(messages: [Message], name: Text) -> Bool {
+  any message in messages { message.kind is :passed and message.test_name == name }
+}
+
+// Whether the worker holds a pass for this test.
+spec fn Runner.holds_pass(self, worker: Size, id: Int) -> Bool {
+  @watches[worker].pass is not none and @schedule.open_test(worker) == id
+}
+
 // Runs tests until none is left that a worker will take, or this task is canceled. A child gets
 // `timeout` to begin a test, as long again to finish it, and as long to exit once it's dismissed.
 pub fn run(take schedule: Schedule, command: Command, timeout: Duration) -> List<History> {
+  require schedule.histories.all(history => not history.has_run())
+
   // Even if the run is canceled, every test comes back.
   claim results.are_same_tests(result, (old schedule).histories)
 
@@ -207,6 +231,24 @@ fn Runner.on_output(edit self, worker: Size, chunk: [u8], now: MonotonicTime) {
 }
 
 fn Runner.on_message(edit self, worker: Size, message: Message, now: MonotonicTime) {
+  // A result for the open test is always taken. A failure is, even if a pass came before it.
+  claim if old @schedule.open_test(worker) is some(id) and message.test_name == @name_of(id) {
+    match message.kind {
+      :passed => @holds_pass(worker, id)
+      :failed => @schedule.histories[id].attempts.last()?.outcome == :failed
+        and @schedule.open_test(worker) is none
+      :started => true
+    }
+  }
+
+  // A test passes exactly when its child, whose last word on it was a pass, begins the next.
+  claim every id, before in old @schedule.histories {
+    @schedule.histories[id].has_passed()
+      == (before.has_passed()
+        or (old @holds_pass(worker, id) and @schedule.child_of(worker) is :running(_)))
+  }
+
+  @heard = proof_only(@heard + [message])
   names_open_test =
     @schedule.open_test(worker) is some(open) and message.test_name == @name_of(open)
   match (@schedule.child_of(worker), message.kind) {
@@ -235,6 +277,21 @@ fn Runner.on_message(edit self, worker: Size, message: Message, now: MonotonicTi
 }
 
 fn Runner.on_exit(edit self, worker: Size, status: exec.ExitStatus, now: MonotonicTime) {
+  // A held pass counts exactly if it began its line, or the child ended by itself with code 0.
+  claim every id, before in old @schedule.histories {
+    @schedule.histories[id].has_passed()
+      == (before.has_passed()
+        or old (@holds_pass(worker, id)
+          and (@watches[worker].pass?.message.begins_line == true
+            or (@watches[worker].fault is none and status is :exited(0)))))
+  }
+
+  // Losing a child costs one attempt of the test that it had begun, and none of any other.
+  claim every id, before in old @schedule.histories {
+    @schedule.histories[id].attempts.size
+      == before.attempts.size + Int(old @schedule.open_test(worker) == id)
+  }
+
   fault = @watches[worker].fault.take()
   is_clean_exit = fault is none and status is :exited(0)
   cause = fault else Fault { outcome: :crashed, reason: describe(status) }
