@@ -5,6 +5,7 @@ import exec
 import io
 import sockets
 import system
+import tasks
 import unix
 import ./durations
 import ./report { Report }
@@ -17,7 +18,7 @@ const exit_tests_failed = 1
 const exit_bad_input = 2
 const exit_not_written = 3
 
-// After a signal, this is ample time for the runner to stop its children.
+// After a signal, this is ample time to stop the children, save the durations and print the report.
 const shutdown_time = 30s
 
 type JobCount = Int where it >= 1
@@ -107,17 +108,18 @@ fn main() -> u8 {
   claim after runner.run(_, _, _) returned _ { conclude called }
 
   options = cli.read<Options>("testdeal") catch e { return cli.report(e) }
-  schedule = plan(options) catch e { return complain(exit_bad_input, "{e}") }
+  var planned: Schedule? = plan(options) catch e { return complain(exit_bad_input, "{e}") }
   command = exec.any_program(options.program.setting(), options.arguments.texts())
   exec.check_exists(command) catch e {
     return complain(exit_bad_input, "can't run {options.program.text()}: {e}")
   }
 
-  (histories, received) = sockets.until_signal([:int, :term, :hup], shutdown_time, () => {
-    runner.run(schedule, command, options.timeout)
+  // Signals stay caught until the report is out, or one that came during the save would lose it.
+  (exit_code, received) = sockets.until_signal([:int, :term, :hup], shutdown_time, () => {
+    schedule = planned.take() else panic("this runs once")  // Taking it saves a copy.
+    histories = runner.run(schedule, command, options.timeout)
+    tasks.uncanceled(forever, () => conclude(options, histories))
   })
-
-  exit_code = conclude(options, histories)
 
   // Shells expect a program to end by the signal that it received.
   if received is some(signal) { Signals.exit_with_signal(signal) }

@@ -1,7 +1,6 @@
 // These tests run the real main on a simulated machine, with simulated children.
 import exec { Script }
 import json
-import tasks
 import server/scenarios {
   CommandResult, check_all_or_nothing, read_file, run_command, start_command, write_file,
 }
@@ -282,6 +281,46 @@ test "a pass that follows other text on its line only counts if the child ends w
   )
 }
 
+table Line      | text: Str {
+  start_a       | "##testdeal start a"
+  pass_a        | "##testdeal pass a"
+  logged_pass_a | "log: ##testdeal pass a"
+  fail_a        | "##testdeal fail a"
+  logged_fail_a | "log: ##testdeal fail a"
+  pass_ab       | "##testdeal pass ab"
+  noise         | "pass a"
+}
+
+type Ending = cleanly | by_crash | never_ending
+type Lines = List<Line> where it.size <= 5
+
+// The verdict that NOTES.md gives the test "a", if its child prints these lines after "start".
+fn model_verdict(lines: [Line], ending: Ending) -> Str {
+  messages = lines.filter(line => line is not :noise)
+  passes = messages.find_where(line => line is not :pass_a | :logged_pass_a) else messages.size
+  if passes == 0 or messages.get(passes) is some(:fail_a | :logged_fail_a) { return "failed" }
+  ends_well = passes == messages.size and ending is :cleanly
+  if ends_well or messages[passes - 1] is :pass_a { "passed" } else { "failed" }
+}
+
+test "whatever a child says during a test, the verdict is the model's" (
+  lines: Lines,
+  ending: Ending,
+  pause: Bool,
+) {
+  var steps: List<exec.ScriptStep> = [:stdout("##testdeal start a\n")]
+  for line in lines {
+    steps.push(:stdout("{line.text}\n"))
+    if pause { steps.push(:sleep(100ms)) }
+  }
+
+  if ending is :never_ending { steps.push(:sleep(1h)) }
+  verdict = model_verdict(lines, ending)
+  with_script(Script { steps, code: if ending is :by_crash { 3 } else { 0 } }, ran => {
+    expect ran.stdout.starts_with("{verdict}  a") and ran.exit_code == Int(verdict == "failed")
+  })
+}
+
 test "a signal keeps a held pass only if that began its line" {
   (prefix, verdict) = each(("", "passed  a"), ("log: ", "unrun   a"))
   run_as_written()
@@ -332,11 +371,15 @@ table Act            | word: Str   | outcome: Str {
 type Plans = List<(Act, Act)> where 1 <= it.size <= 6
 type FewJobs = Int where 1 <= it <= 3
 
+fn names_for(plans: [(Act, Act)]) -> List<Text> {
+  List.filled_by(plans.size, at => "t{at}: 1s {plans[at].0.word} {plans[at].1.word}")
+}
+
 test "a test's entry depends on its own behavior alone, whatever runs beside it" (
   plans: Plans,
   jobs: FewJobs,
 ) {
-  names = List.filled_by(plans.size, at => "t{at}: 1s {plans[at].0.word} {plans[at].1.word}")
+  names = names_for(plans)
   with_suite(names.map(name => name[..]), () => {
     printed = json.parse(run_command("--json -j{jobs} --timeout 2s -t list suite").stdout)
     expect printed.at("tests").items().count() == plans.size
@@ -364,6 +407,41 @@ test "a test's entry depends on its own behavior alone, whatever runs beside it"
       }
 
       if jobs == 1 and others.any(other => other.0 is :crashing | :hanging) { expect is_bystander }
+    }
+  })
+}
+
+test "a signal that comes as the run is ending doesn't lose the report" {
+  run_as_written()
+  with_suite(["a 1s pass"], () => {
+    process = start_command("-t list suite")
+    _ = tasks.sleep(1s + 2ms * each(0..40))
+    process.signal(:term)
+    expect process.wait_for_exit(5s) is not none
+    expect process.stdout().contains("\n1 test: ")
+  })
+}
+
+type Tenths = Int where 1 <= it <= 80
+
+test "whenever a signal comes, each test is printed once, and none passes that wasn't going to" (
+  plans: Plans,
+  jobs: FewJobs,
+  delay: Tenths,
+) {
+  names = names_for(plans)
+  with_suite(names.map(name => name[..]), () => {
+    process = start_command("-j{jobs} --timeout 2s -t list suite")
+    _ = tasks.sleep(100ms * delay)
+    process.signal(:term)
+    expect process.wait_for_exit(5s) is not none
+    printed = process.stdout()
+    entries = printed.lines().filter(line => not line.starts_with(" "))
+    expect entries.size == plans.size + 2  // A blank line and the summary follow them.
+    for at, (first, second) in plans {
+      expect entries[at][8..].starts_with(names[at])
+      if entries[at].starts_with("passed") { expect first.outcome == "passed" }
+      if entries[at].starts_with("flaky") { expect second.outcome == "passed" }
     }
   })
 }

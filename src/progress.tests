@@ -60,3 +60,32 @@ test "any bytes may come before a message" (noise: List<u8>) {
   messages = transcript.read("\n##testdeal pass a\n", 5)
   expect messages.last() is some(last) and last.kind == :passed and last.test_name == "a"
 }
+
+type Piece = noise | newline | message(Kind)
+type ChunkSize = Int where 1 <= it <= 40
+
+test "the messages that are read are the ones that were printed" (
+  pieces: List<Piece>,
+  chunk_size: ChunkSize,
+) {
+  var text = "", output = "", printed = List<Message>()
+  for at, piece in pieces {
+    match piece {
+      :noise | :newline => {
+        added = if piece is :noise { "#testdeal pass é" } else { "\n" }
+        text += added
+        output += added
+      }
+      :message(kind) => {
+        begins_line = text.is_empty() or text.ends_with("\n")
+        printed.push(Message { kind, test_name: "t {at}", output, begins_line })
+        text += "##testdeal {kind.word} t {at}\n"
+        output = ""
+      }
+    }
+  }
+
+  var transcript = Transcript(9)
+  expect transcript.read(text, chunk_size) == printed
+  expect transcript.take_rest() == output
+}
