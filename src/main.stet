@@ -107,6 +107,9 @@ fn complain(exit_code: u8, message: Str) -> u8 {
 fn main() -> u8 {
   claim after runner.run(_, _, _) returned _ { conclude called }
 
+  // Apart from printing its help, it only exits with 0 when the suite is green.
+  claim if result == 0 { conclude returned 0 or cli.report called }
+
   options = cli.read<Options>("testdeal") catch e { return cli.report(e) }
   var planned: Schedule? = plan(options) catch e { return complain(exit_bad_input, "{e}") }
   command = exec.any_program(options.program.setting(), options.arguments.texts())

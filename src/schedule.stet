@@ -157,6 +157,8 @@ pub spec fn Schedule.is_occupied(self, worker: Size) -> Bool {
 }
 
 pub fn Schedule.has_children(self) -> Bool {
+  claim result == any worker in 0..@worker_count() { @child_of(worker) is not :absent }
+
   // If every worker has asked for work and none has a child, no test is left behind.
   claim if not result and every worker in 0..@worker_count() { @is_occupied(worker) } {
     every history in @histories { not is_owed_a_run(history, @retries) }
