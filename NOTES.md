@@ -4,7 +4,7 @@
 - Should a flaky test fail the run? For now it doesn't.
 - Should a child that crashes outside any test, as in its teardown, fail the run? For now it's shown on standard error with its output, and no test is blamed.
 - Should a run stop early if its command looks broken? For now it doesn't, since that looks just like a list whose first tests can't be loaded. So a broken command is started once for every test, one at a time, and one that hangs takes a timeout for each.
-- Should messages carry a secret, or have a channel of their own? They share the tests' output, so some can't be told from it. A test still passes if it prints its own pass at the start of a line and then crashes or hangs, or prints it anywhere and exits with 0. And a real pass that follows other text on its line is lost if the child then crashes. Either cure would change every adapter.
+- Should messages carry a secret, or have a channel of their own? They share the tests' output, so some can't be told from it. A test still passes if it prints its own pass at the start of a line and then crashes or hangs, or prints it anywhere and exits with 0. And a real pass that follows other text on its line is lost if the child then crashes. A test that prints its own `fail` has failed, and its retry may begin while it's still running. Either cure would change every adapter.
 - The spec gives no format for progress messages, so README.md defines one, and each test framework needs a small adapter. It has no "skipped", since the report has no such verdict.
 
 ## Rules that must always hold
