@@ -281,6 +281,20 @@ test "a pass that follows other text on its line only counts if the child ends w
   )
 }
 
+test "a result is read even if the test left a marker on its line" {
+  (output, verdict) = each(
+    ("see ##testdeal docs##testdeal pass a\n", "passed  a  ("),
+    ("log: ##testdeal pass a##testdeal pass a\n", "passed  a  ("),
+    ("log: ##testdeal pass a\nsee ##testdeal docs##testdeal fail a\n", "failed  a\n"),
+  )
+
+  run_as_written()
+  with_script(
+    Script { steps: [:stdout("##testdeal start a\n{output}"), :read_to_end] },
+    ran => expect ran.stdout.starts_with(verdict) and ran.stderr == "",
+  )
+}
+
 table Line      | text: Str {
   start_a       | "##testdeal start a"
   pass_a        | "##testdeal pass a"
