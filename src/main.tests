@@ -295,6 +295,17 @@ test "a result is read even if the test left a marker on its line" {
   )
 }
 
+test "a test's name may look like a message" {
+  name = "reads ##testdeal fail b"
+  with_suite([name], () => {
+    Exec.register("scripted", Script {
+      steps: [:stdout("##testdeal start {name}\n##testdeal pass ##testdeal pass {name}\n")],
+    })
+
+    expect run_command("-t list scripted").stdout.starts_with("passed  {name}  (")
+  })
+}
+
 table Line      | text: Str {
   start_a       | "##testdeal start a"
   pass_a        | "##testdeal pass a"

@@ -61,7 +61,16 @@ test "any bytes may come before a message" (noise: List<u8>) {
   expect messages.last() is some(last) and last.kind == :passed and last.test_name == "a"
 }
 
-type Piece = noise | newline | message(Kind)
+// What a test may leave on the line where its child then prints a message.
+table Scrap    | text: Str {
+  hash         | "#"
+  whole_marker | "##testdeal "
+  word         | "pass "
+  name         | "t 0"
+  imitation    | "##testdeal fail t 0"
+}
+
+type Piece = noise | newline | message(Kind, List<Scrap>)
 type ChunkSize = Int where 1 <= it <= 40
 
 test "the messages that are read are the ones that were printed" (
@@ -76,7 +85,12 @@ test "the messages that are read are the ones that were printed" (
         text += added
         output += added
       }
-      :message(kind) => {
+      :message(kind, scraps) => {
+        for scrap in scraps {
+          text += scrap.text
+          output += scrap.text
+        }
+
         begins_line = text.is_empty() or text.ends_with("\n")
         printed.push(Message { kind, test_name: "t {at}", output, begins_line })
         text += "##testdeal {kind.word} t {at}\n"
