@@ -26,7 +26,7 @@
 - The timeout also limits how long a child takes to begin a test, and to exit once its input ends. Other output doesn't extend it.
 - A child is stopped by SIGTERM, and SIGKILL 2 seconds later. A result that it prints meanwhile doesn't count. When a child ends, all that it started is killed.
 - A message that's out of turn, or names another test, counts as a crash. So does exiting with 0 during a test.
-- A message may follow other text on its line, and may come on standard output or standard error.
+- A message may follow other text on its line, and may come on standard output or standard error. If a line seems to hold several, the last one counts, unless it's part of the name of the child's test.
 - A pass counts once the child begins its next test or ends. Until then, another `pass` or a `fail` for that test replaces it. A `fail` is final.
 - If the child crashes, hangs or is interrupted in that time, the pass counts only if it began its line. Otherwise the test is taken to have still been running.
 - If a child ends without beginning any test, the test that it was sent goes behind all the others. A worker gives up after three such children in a row, and leaves its tests to the others.

@@ -53,12 +53,15 @@ pub fn Transcript.add(edit self, chunk: [u8]) {
   @bytes.extend(chunk)
 }
 
-pub fn Transcript.next_message(edit self) -> Message? {
+// `is_expected` knows the names that the child may be speaking of.
+pub fn Transcript.next_message(edit self, is_expected: fn([u8]) -> Bool) -> Message? {
   while @bytes[@searched..].find('\n') is some(distance) {
     line_end = @searched + distance
     line_start = if @bytes[..line_end].find_last('\n') is some(newline) { newline + 1 } else { 0 }
     @searched = line_end + 1
-    (offset, kind, test_name) = find_message(@bytes[line_start..line_end]) else continue
+    line = @bytes[line_start..line_end]
+    (offset, kind, name) = find_message(line, is_expected) else continue
+    test_name = name.utf8_lossy()
     begins_line = offset == 0 and (line_start > 0 or @dropped == 0)
     output = @take_output(line_start + offset, @searched)
     return Message { kind, test_name, output, begins_line }
@@ -83,10 +86,18 @@ fn Transcript.take_output(edit self, end: Size, resume_at: Size) -> Text {
   output
 }
 
-// A message needn't begin its line, since a test's own output may not end with a newline.
-fn find_message(line: [u8]) -> (Size, Kind, Text)? {
-  offset = try line.find_bytes(marker)
-  (word, name) = line[offset + marker.size..].cut(' ')
-  kind = try Kind.all.first_where(each => each.word.bytes == word)
-  (offset, kind, (try name).trim().utf8_lossy())
+// A message needn't begin its line, since a test's own output may not end with a newline. That
+// output may hold a marker too, so the last message wins, unless it's part of an expected name.
+fn find_message(line: [u8], is_expected: fn([u8]) -> Bool) -> (Size, Kind, [u8])? {
+  var found: (Size, Kind, [u8])? = none, from = 0
+  while line[from..].find_bytes(marker) is some(distance) {
+    offset = from + distance
+    from = offset + marker.size
+    (word, some(name)) = line[from..].cut(' ') else continue
+    kind = Kind.all.first_where(each => each.word.bytes == word) else continue
+    found = (offset, kind, name.trim())
+    if is_expected(name.trim()) { break }
+  }
+
+  found
 }

@@ -2,7 +2,7 @@ fn Transcript.read(edit self, text: Str, chunk_size: Size) -> List<Message> {
   var messages = List<Message>()
   for chunk in text.bytes.chunks(chunk_size) {
     @add(chunk)
-    while @next_message() is some(message) { messages.push(message) }
+    while @next_message(_ => false) is some(message) { messages.push(message) }
   }
 
   messages

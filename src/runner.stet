@@ -225,7 +225,8 @@ fn Runner.on_output(edit self, worker: Size, chunk: [u8], now: MonotonicTime) {
 
   // Once a child is being stopped, whatever it says is only output.
   while @watches[worker].fault is none {
-    message = @watches[worker].transcript.next_message() else break
+    message =
+      @watches[worker].transcript.next_message(name => @schedule.is_with(worker, name)) else break
     @on_message(worker, message, now)
   }
 }

@@ -139,6 +139,13 @@ pub fn Schedule.open_test(self, worker: Size) -> TestId? {
   if @child_of(worker) is :running(id) { id } else { @workers[worker].unconfirmed }
 }
 
+// Whether this is the name of the worker's open test, or of the one that its child has been sent.
+pub fn Schedule.is_with(self, worker: Size, name: [u8]) -> Bool {
+  (@open_test(worker) is some(open) and @histories[open].name.bytes == name)
+    or (@child_of(worker) is :starting(sent) | :offered(sent)
+      and @histories[sent].name.bytes == name)
+}
+
 pub fn Schedule.has_given_up(self, worker: Size) -> Bool {
   @false_starts_in_a_row[worker] >= max_false_starts
 }
