@@ -38,6 +38,11 @@ fn serve_tests() -> u8 {
         _ = tasks.sleep(1s)
         return 4
       }
+      "fail-and-linger" => {
+        say("##testdeal fail {name}")
+        _ = tasks.sleep(1s)
+        io.append_lines("began", "(done)\n")
+      }
       word => say("##testdeal {word} {name}")
     }
   }
@@ -111,6 +116,13 @@ test "--retries sets how many more attempts a test gets" {
   with_suite(["a 1s fail crash pass"], () => {
     expect run_command("--retries {retries} -t list suite").exit_code == exit_code
     expect began() == attempts
+  })
+}
+
+test "a retry waits for the child in which the test failed, even if a worker is idle" {
+  with_suite(["a 3s fail-and-linger pass", "b 1s pass"], () => {
+    expect run_command("-j2 -t list suite").exit_code == 0
+    expect began().ends_with(" (done) a1")
   })
 }
 
