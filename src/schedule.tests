@@ -114,12 +114,9 @@ data Referee {
 
 fn Referee.have_all_given_up(self) -> Bool { @false_starts.all(count => count == 3) }
 
+// Whatever a child says, any test that it was given may have something running until it ends.
 fn Referee.is_waiting(self, id: TestId) -> Bool {
-  is_held = @children.any(
-    slot => slot is some(child)
-      and (child.unconfirmed == id or (child.holds_test and child.given.last() == id))
-  )
-  not is_held
+  not @children.any(slot => slot is some(child) and child.given.has(id))
     and not @abandoned.has(id)
     and not @outcomes[id].has(:passed)
     and @outcomes[id].size <= @retries
