@@ -21,7 +21,7 @@
 - An empty list, a damaged durations file and a missing program are refused before any test runs.
 - A test with no past time is expected to take the median of the listed tests that have one.
 - A pass replaces a test's saved time. Any other attempt can only raise it.
-- A retry goes to the front of its batch, whose child is dismissed to make room for it.
+- A test that's owed a retry has its child dismissed. Only when that child has ended does the retry go in line, at the front of the batch.
 - A child that's been dismissed, or was started for a retry, has no batch, so losing it makes no bystanders. A bystander keeps its mark whatever its verdict.
 - The timeout also limits how long a child takes to begin a test, and to exit once its input ends. Other output doesn't extend it.
 - A child is stopped by SIGTERM, and SIGKILL 2 seconds later. A result that it prints meanwhile doesn't count. When a child ends, all that it started is killed.

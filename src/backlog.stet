@@ -98,6 +98,20 @@ pub fn Backlog.put_first(edit self, worker: Size, id: TestId) {
   @batches[worker].expected_time += @expected_times[id]
 }
 
+pub fn Backlog.put_each_first(edit self, worker: Size, ids: [TestId]) {
+  claim every other: Int {
+    @copies(other) == (old self).copies(other) + ids.count(each => each == other)
+  }
+
+  for at, id in ids {
+    invariant every other: Int {
+      @copies(other) == (old self).copies(other) + ids[..at].count(each => each == other)
+    }
+
+    @put_first(worker, id)
+  }
+}
+
 // Puts the test behind those of every batch.
 pub fn Backlog.postpone(edit self, id: TestId) {
   claim every other: Int {

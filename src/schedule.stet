@@ -28,6 +28,7 @@ pub type Order = start_child(TestId) | send(TestId) | dismiss
 data Worker {
   child: ChildState = :absent,
   unconfirmed: TestId? = none,  // The test before, if its pass is still held.
+  to_retry: List<TestId> = [],  // They failed in this child, and go back in line when it ends.
 }
 
 pub type Schedule {
@@ -41,6 +42,7 @@ pub type Schedule {
   claim every worker in @workers {
     worker.unconfirmed is none or worker.child is :offered(_) | :ready | :spent | :leaving
   }
+  claim every worker in @workers { worker.to_retry.is_empty() or worker.child is not :absent }
   claim not @workers.is_empty()
   claim every count in @false_starts_in_a_row { count <= max_false_starts }
   // A test that's owed a run is in exactly one place, in line or with a child. Any other is in
@@ -108,7 +110,9 @@ pub spec fn is_owed_a_run(history: History, retries: Size) -> Bool {
 spec fn holders(workers: [Worker], id: Int) -> Int {
   workers.count(
     worker => worker.child is :starting(held) | :offered(held) | :running(held) and held == id
-  ) + workers.count(worker => worker.unconfirmed == id)
+  )
+    + workers.count(worker => worker.unconfirmed == id)
+    + workers.sum(worker => worker.to_retry.count(each => each == id))
 }
 
 pub fn Schedule.new(tests: [Test], worker_count: Size, retries: Size) -> Schedule {
@@ -218,6 +222,7 @@ pub fn Schedule.next_order(edit self, worker: Size) -> Order? {
       @workers[worker].child = :starting(id)
       return :start_child(id)
     }
+    :ready if not @workers[worker].to_retry.is_empty() => {}
     :ready => if @backlog.take_for(worker) is some(id) {
       if not @histories[id].has_run() {
         @workers[worker].child = :offered(id)
@@ -260,15 +265,16 @@ pub fn Schedule.hold_pass(edit self, worker: Size) {
   }
 
   :running(id) = @child_of(worker) else panic("a test is running")
-  @workers[worker] = Worker { child: state_after(@histories[id]), unconfirmed: id }
+  @workers[worker].child = state_after(@histories[id])
+  @workers[worker].unconfirmed = id
 }
 
 fn state_after(ran: History) -> ChildState {
   if ran.has_run() { :spent } else { :ready }
 }
 
-// The worker's open test has ended. A retry goes to the front of the line, so that a long one
-// doesn't hold up the end of the run.
+// The worker's open test has ended. Its retry waits for this child to end too, since whatever the
+// attempt left running would be in the way.
 pub fn Schedule.finish(edit self, worker: Size, take attempt: Attempt) {
   // The attempt is added to the test that was open, and to no other.
   claim @histories.size == old @histories.size and @retries == old @retries
@@ -291,7 +297,7 @@ pub fn Schedule.finish(edit self, worker: Size, take attempt: Attempt) {
   if @child_of(worker) is :running(_) { @workers[worker].child = state_after(@histories[id]) }
   @workers[worker].unconfirmed = none
   @histories[id].add(attempt)
-  if @histories[id].is_due(@retries) { @backlog.put_first(worker, id) }
+  if @histories[id].is_due(@retries) { @workers[worker].to_retry.push(id) }
 }
 
 // The worker's child is gone. If it had a test open, `finish` that first.
@@ -346,7 +352,15 @@ pub fn Schedule.end_child(edit self, worker: Size) {
     :absent | :running(_) => panic("there is a child, and it has no test running")
   }
 
-  @workers[worker].child = :absent
+  prove every id, before in old @histories {
+    if @histories[id].is_bystander and not before.is_bystander {
+      @backlog.copies(id) >= 1 or old @child_of(worker) == :starting(id)
+    }
+  }
+
+  // A retry goes to the front of the line, so that a long one doesn't hold up the end of the run.
+  @backlog.put_each_first(worker, @workers[worker].to_retry)
+  @workers[worker] = Worker {}
 }
 
 // Whether the worker's child was sent the test, or was going to be. A child that's been dismissed,

@@ -85,7 +85,11 @@ test "a test whose pass is held stays with its child, and is retried if it faile
   expect schedule.next_order(0) == :send(1) and schedule.next_order(1) is none
   expect schedule.open_test(0) == 0 and schedule.histories[0].verdict() == :unrun
   schedule.finish(0, Attempt { outcome: :failed, time: 1s })
-  expect schedule.child_of(0) == :offered(1) and schedule.next_order(1) == :start_child(0)
+  expect schedule.child_of(0) == :offered(1) and schedule.next_order(1) is none
+  schedule.play(0, :passed)
+  expect schedule.next_order(0) == :dismiss
+  schedule.end_child(0)
+  expect schedule.next_order(1) == :start_child(0)
 }
 
 // What a child does at its next turn.
