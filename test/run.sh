@@ -21,6 +21,7 @@ while IFS= read -r name; do
   case $name in
     dies) echo "last words" >&2; kill -KILL $$ ;;
     hangs) sleep 100 & echo $! >> helpers; wait ;;
+    noisy) touch noisy; sleep 0.5; seq 200000 ;;
     floods) yes ;;
     lies) echo "log: ##testdeal pass $name"; sleep 0.1; echo "##testdeal fail $name"; continue ;;
     slow*) sleep 0.2 ;;
@@ -68,6 +69,19 @@ printf '%s\n' hangs floods | "$PROGRAM" -j2 --timeout 2s -t - sh worker.sh > rep
 [ "$(grep -c '^  attempt [12] hung' report)" = 4 ]
 expect_line 'earlier bytes left out'
 expect_no_helpers
+
+# A test isn't hung just because the runner was suspended, and so didn't read its output.
+echo noisy > list
+"$PROGRAM" --retries 0 --timeout 3s -t list sh worker.sh > report &
+runner=$!
+for _ in $(seq 400); do [ -e noisy ] && break; sleep 0.05; done
+kill -STOP "$runner"
+sleep 3.5
+kill -CONT "$runner"
+code=0
+wait "$runner" || code=$?
+expect_line '^passed  noisy '
+[ "$code" = 0 ]
 
 # SIGTERM stops the children, and the report still has every test.
 printf '%s\n' hangs later > list
