@@ -38,6 +38,10 @@ fn serve_tests() -> u8 {
         _ = tasks.sleep(1s)
         return 4
       }
+      "noisy-pass" => {
+        say("x".repeat(200_000))  // This is more than a pipe holds.
+        say("##testdeal pass {name}")
+      }
       "fail-and-linger" => {
         say("##testdeal fail {name}")
         _ = tasks.sleep(1s)
@@ -480,6 +484,23 @@ test "whenever a signal comes, each test is printed once, and none passes that w
       if entries[at].starts_with("passed") { expect first.outcome == "passed" }
       if entries[at].starts_with("flaky") { expect second.outcome == "passed" }
     }
+  })
+}
+
+test "whenever the runner is suspended, only a test that hangs is called hung" (
+  delay: Tenths,
+  pause: Tenths,
+  jobs: FewJobs,
+) {
+  with_suite(["a 1s noisy-pass", "b 1s hang", "c 2s noisy-pass"], () => {
+    process = start_command("-j{jobs} --retries 0 --timeout 4s -t list suite")
+    _ = tasks.sleep(100ms * delay)
+    process.signal(:stop)
+    _ = tasks.sleep(1s * pause)
+    process.signal(:cont)
+    expect process.wait_for_exit(10s) == 1
+    expect process.stdout().contains("failed  b 1s hang\n  attempt 1 hung")
+    expect process.stdout().contains("2 passed, 1 failed") and process.stderr() == ""
   })
 }
 
