@@ -24,6 +24,7 @@
 - A test that's owed a retry has its child dismissed. Only when that child has ended does the retry go in line, at the front of the batch.
 - A child that's been dismissed, or was started for a retry, has no batch, so losing it makes no bystanders. A bystander keeps its mark whatever its verdict.
 - The timeout also limits how long a child takes to begin a test, and to exit once its input ends. Other output doesn't extend it.
+- Each time that the runner is held up, as by Ctrl-Z or a pager, at most a second of that counts toward a timeout, or a tenth of the timeout if that's less. All of it counts in an attempt's time.
 - A child is stopped by SIGTERM, and SIGKILL 2 seconds later. A result that it prints meanwhile doesn't count. When a child ends, all that it started is killed.
 - A message that's out of turn, or names another test, counts as a crash. So does exiting with 0 during a test.
 - A message may follow other text on its line, and may come on standard output or standard error. If a line seems to hold several, the last one counts, unless it's part of the name of the child's test.

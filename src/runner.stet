@@ -6,6 +6,7 @@ import printf
 import system
 import tasks
 import ./backlog { TestId }
+import ./listening { ListeningClock }
 import ./progress { Message, Transcript }
 import ./results { Attempt, History, Outcome }
 import ./schedule { Schedule, is_owed_a_run }
@@ -24,7 +25,7 @@ data HeldPass { message: Message, time: Duration }
 // What is known of a worker's child.
 data Watch {
   transcript: Transcript,
-  since: MonotonicTime,  // When it was last given an order, or began its test.
+  since: Duration = 0s,  // When it was last given an order or began a test, by the listening clock.
   began: MonotonicTime,  // When it began its latest test.
   pass: HeldPass? = none,
   fault: Fault? = none,
@@ -34,6 +35,7 @@ type Runner {
   schedule: Schedule,
   command: Command,
   timeout: Duration,
+  clock: ListeningClock,
   children: Children<Size>,                          // By worker.
   watches: List<Watch>,                              // By worker.
   heard: ProofOnly<List<Message>> = proof_only([]),  // Every message that a child has printed.
@@ -83,12 +85,13 @@ pub fn run(take schedule: Schedule, command: Command, timeout: Duration) -> List
 
   longest_name = schedule.histories.map(history => history.name.size).max() else return []
   now = Clock.monotonic()
-  watch = Watch { transcript: Transcript(longest_name), since: now, began: now }
+  watch = Watch { transcript: Transcript(longest_name), began: now }
   watches = List.filled(schedule.worker_count(), watch)
   var runner = Runner {
     schedule,
     command,
     timeout,
+    clock: ListeningClock(timeout, now),
     children: Children<Size>.new(system.no_limit),
     watches,
   }
@@ -136,7 +139,7 @@ fn Runner.give_orders(edit self) {
       :dismiss => @children.close(worker)
     }
 
-    @watches[worker].since = Clock.monotonic()
+    @watches[worker].since = @clock.time
   }
 }
 
@@ -158,27 +161,23 @@ fn Runner.send(edit self, worker: Size, id: TestId) {
   _ = @children.send(worker, "{@name_of(id)}\n")
 }
 
-// When the worker's child will count as hung. Output alone doesn't put that off.
-fn Runner.deadline(self, worker: Size) -> MonotonicTime? {
-  if @schedule.child_of(worker) is :absent or @watches[worker].fault is not none { return none }
-  @watches[worker].since + @timeout
+// How long until the worker's child counts as hung. Output alone doesn't put that off.
+fn Runner.time_left(self, worker: Size) -> Duration {
+  if @schedule.child_of(worker) is :absent or @watches[worker].fault is not none { return forever }
+  @timeout - (@clock.time - @watches[worker].since)
 }
 
-fn Runner.time_to_next_deadline(self) -> Duration {
-  now = Clock.monotonic()
-  var shortest = forever
-  for worker in 0..@watches.size {
-    if @deadline(worker) is some(deadline) { shortest = min(shortest, deadline - now) }
-  }
-
+fn Runner.time_to_next_tick(self) -> Duration {
+  var shortest = @clock.interval
+  for worker in 0..@watches.size { shortest = min(shortest, @time_left(worker)) }
   max(shortest, 0s)
 }
 
 fn Runner.await_news(edit self) {
-  tasks.limit_waits(@time_to_next_deadline(), () => @children.wait())
+  tasks.limit_waits(@time_to_next_tick(), () => @children.wait())
 
-  // The clock is read only once, so that no child is blamed for time in which nobody listened.
   now = Clock.monotonic()
+  @clock.tick(now)
   while @children.next() is some(event) {
     match event {
       :output(worker, chunk) => @on_output(worker, chunk, now)
@@ -188,7 +187,7 @@ fn Runner.await_news(edit self) {
   }
 
   for worker in 0..@watches.size {
-    if @deadline(worker) is some(deadline) and deadline <= now {
+    if @time_left(worker) <= 0s {
       @stop(worker, Fault { outcome: :hung, reason: "made no progress for {@timeout}" })
     }
   }
@@ -256,7 +255,7 @@ fn Runner.on_message(edit self, worker: Size, message: Message, now: MonotonicTi
     (:starting(id) | :offered(id), :started) if message.test_name == @name_of(id) => {
       @confirm_pass(worker)
       @schedule.begin(worker)
-      @watches[worker].since = now
+      @watches[worker].since = @clock.time
       @watches[worker].began = now
     }
     (child, :passed) if names_open_test => {
