@@ -54,12 +54,18 @@ fn serve_tests() -> u8 {
   0
 }
 
+fn count_start() -> Size {
+  io.append_lines("starts", "\n")
+  io.read("starts").size
+}
+
 fn play_program(program: Str) -> u8 {
   if program == "broken" {
     Console.print("no such module")
     return 1
   }
 
+  if program == "late" and (count_start() catch _ { return 99 }) <= 5 { return 1 }
   serve_tests() catch _ { 99 }
 }
 
@@ -171,6 +177,14 @@ test "tests that no child will begin don't keep the others from running" {
     ran = run_command("-j{jobs} --retries 0 -t list suite")
     expect ran.exit_code == 1
       and ran.stdout.contains("3 passed, 0 failed, 0 flaky, {bad.size} unrun")
+  })
+}
+
+test "a command that only works from its sixth start still runs every test" {
+  names = List.filled_by(6, at => "t{at}: 1s pass")
+  with_suite(names.map(name => name[..]), () => {
+    ran = run_command("-j1 --retries 0 -t list late")
+    expect ran.stdout.contains("6 passed, 0 failed, 0 flaky, 0 unrun") and ran.exit_code == 0
   })
 }
 
