@@ -62,6 +62,10 @@ pub type Schedule {
         and every count in @false_starts_in_a_row { count == max_false_starts }
     }
   }
+  // No test stays abandoned once another has begun, since that shows that the command works.
+  claim every history in @histories {
+    not history.is_abandoned or every count in @false_starts_in_a_row { count == max_false_starts }
+  }
   // No test is ever added, dropped or renamed.
   claim every method {
     results.are_same_tests(@histories, old @histories)
