@@ -58,6 +58,8 @@ pub fn History.note_lost_child(edit self) {
 
 pub fn History.abandon(edit self) { @is_abandoned = true }
 
+pub fn History.take_back(edit self) { @is_abandoned = false }
+
 pub fn History.verdict(self) -> Verdict {
   spec ever_passed = @attempts.any(attempt => attempt.outcome is :passed)
   spec ever_failed = @attempts.any(attempt => attempt.outcome is not :passed)

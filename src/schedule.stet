@@ -66,6 +66,7 @@ pub type Schedule {
   claim every history in @histories {
     not history.is_abandoned or every count in @false_starts_in_a_row { count == max_false_starts }
   }
+  claim every history in @histories { not history.is_abandoned or history.is_due(@retries) }
   // No test is ever added, dropped or renamed.
   claim every method {
     results.are_same_tests(@histories, old @histories)
@@ -83,14 +84,15 @@ pub spec fn Schedule.distance_to_end(self) -> (Int, Int, Int) {
   (
     @histories.sum(history => chances_left(history, @retries))
       + @workers.count(worker => not has_open_test(worker)),
-    @false_starts_in_a_row.sum(count => max_false_starts - count),
+    @false_starts_in_a_row.sum(count => max_false_starts - count)
+      + @histories.count(history => not history.is_abandoned),
     @workers.sum(worker => steps_left(worker.child)),
   )
 }
 
 // An attempt counts twice, since it's both begun and finished.
 spec fn chances_left(history: History, retries: Size) -> Int {
-  2 * (1 + retries - history.attempts.size) + Int(not history.is_abandoned)
+  2 * (1 + retries - history.attempts.size)
 }
 
 spec fn has_open_test(worker: Worker) -> Bool {
@@ -246,16 +248,50 @@ pub fn Schedule.next_order(edit self, worker: Size) -> Order? {
 // The worker's child says that it has begun the test that it was sent.
 pub fn Schedule.begin(edit self, worker: Size) {
   require @open_test(worker) is none
-  claim @histories == old @histories and @retries == old @retries
+  claim has_same_attempts(@histories, old @histories) and @retries == old @retries
+  claim every id, before in old @histories { @histories[id].is_bystander == before.is_bystander }
+  claim every history in @histories { not history.is_abandoned }
 
   :starting(id) | :offered(id) = @child_of(worker) else panic("a test was sent")
   is_last_resort = @has_given_up(worker)
   @workers[worker].child = :running(id)
   if is_last_resort {
-    // The command works after all, so the other workers come back too.
+    // The command works after all, so the other workers and the abandoned tests come back too.
     @false_starts_in_a_row = List.filled(@workers.size, 0)
+    take_back_abandoned(edit @histories, edit @backlog)
   } else {
     @false_starts_in_a_row[worker] = 0
+  }
+}
+
+fn take_back_abandoned(edit histories: [History], edit waiting: Backlog) {
+  claim has_same_attempts(histories, old histories)
+  claim every id, before in old histories {
+    not histories[id].is_abandoned and histories[id].is_bystander == before.is_bystander
+  }
+
+  claim waiting.batch_count() == old waiting.batch_count()
+  claim every id: Int {
+    waiting.copies(id)
+      == (old waiting).copies(id)
+        + Int(0 <= id < histories.size and (old histories)[id].is_abandoned)
+  }
+
+  for id in 0..histories.size {
+    invariant every other, before in old histories {
+      histories[other].is_abandoned == (other >= id and before.is_abandoned)
+    }
+
+    invariant every other: Int {
+      waiting.copies(other)
+        == (old waiting).copies(other)
+          + Int(0 <= other < id and (old histories)[other].is_abandoned)
+    }
+
+    if histories[id].is_abandoned {
+      histories[id].take_back()
+      waiting.postpone(id)
+    }
   }
 }
 

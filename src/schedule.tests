@@ -72,9 +72,10 @@ test "once all workers have given up, one tries each test, and a test that begin
   expect schedule.next_order(1) is none and schedule.next_order(0) == :start_child(6)
   schedule.end_child(0)
   expect schedule.next_order(0) == :start_child(7) and schedule.next_order(1) is none
+  expect schedule.histories.filter(history => history.is_abandoned).map(each => each.name) == ["t6"]
   schedule.begin(0)
   expect schedule.next_order(1) == :start_child(0)
-  expect schedule.histories.filter(history => history.is_abandoned).map(each => each.name) == ["t6"]
+  expect not schedule.histories.any(history => history.is_abandoned)
 }
 
 test "a test whose pass is held stays with its child, and is retried if it failed after all" {
@@ -187,6 +188,7 @@ fn Referee.move(edit self, worker: Size, move: Move) {
   } else if child.holds_test and not dies {
     @schedule.begin(worker)
     child.has_begun = true
+    @abandoned = Set()
     if @false_starts[worker] == 3 { @false_starts = [0, 0, 0] } else { @false_starts[worker] = 0 }
   } else if child.holds_test and child.given.size == 1 {
     if @false_starts[worker] == 3 { @abandoned.add(id) } else { @false_starts[worker] += 1 }
