@@ -188,6 +188,16 @@ test "a command that only works from its sixth start still runs every test" {
   })
 }
 
+test "a worker that gave up comes back while tests are waiting" {
+  bad = List.filled_by(5, at => "bad{at}: unloadable")
+  good = List.filled_by(10, at => "t{at}: 10s pass")
+  with_suite((bad + good).map(name => name[..]), () => {
+    start = Clock.monotonic()
+    expect run_command("-j2 -t list suite").stdout.contains("10 passed, 0 failed, 0 flaky, 5 unrun")
+    expect Clock.monotonic() - start < 65s
+  })
+}
+
 test "input that can't be used is refused before any test runs" {
   with_suite(["a 1s pass"], () => {
     write_file("damaged", `{"milliseconds": {"a": -1}}`)
