@@ -252,6 +252,11 @@ pub fn Schedule.begin(edit self, worker: Size) {
   claim every id, before in old @histories { @histories[id].is_bystander == before.is_bystander }
   claim every history in @histories { not history.is_abandoned }
 
+  // So long as tests keep beginning, workers that have given up keep being tried again.
+  claim if any other in 0..@worker_count() { old @has_given_up(other) } {
+    any other in 0..@worker_count() { old @has_given_up(other) and not @has_given_up(other) }
+  }
+
   :starting(id) | :offered(id) = @child_of(worker) else panic("a test was sent")
   is_last_resort = @has_given_up(worker)
   @workers[worker].child = :running(id)
