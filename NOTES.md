@@ -30,7 +30,7 @@
 - A message may follow other text on its line, and may come on standard output or standard error. If a line seems to hold several, the last one counts, unless it's part of the name of the child's test.
 - A pass counts once the child begins its next test or ends. Until then, another `pass` or a `fail` for that test replaces it. A `fail` is final.
 - If the child crashes, hangs or is interrupted in that time, the pass counts only if it began its line. Otherwise the test is taken to have still been running.
-- If a child ends without beginning any test, the test that it was sent goes behind all the others. A worker gives up after three such children in a row, and leaves its tests to the others.
+- If a child ends without beginning any test, the test that it was sent goes behind all the others. A worker gives up after three such children in a row, and leaves its tests to the others. Each test that begins gives one such worker another try.
 - Once all workers have given up, each remaining test is sent to a new child, with no other running. If that child doesn't begin it, that test alone is abandoned, and is unrun, or failed if it was a retry. If it does, all the workers come back, and the tests that were abandoned go behind all the others.
 - SIGINT, SIGTERM or SIGHUP stops the children, saves the durations, prints the report, and ends the runner by that signal. One that comes during the save or the report lets those finish. A second Ctrl-C ends it at once, and so does still being busy 30 seconds after a signal. An attempt that's cut short doesn't count, so its test is unrun, or failed if that was a retry.
 - The report keeps the last 64 KiB of an attempt's output, and none for a test that passes first time.

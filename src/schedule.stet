@@ -266,6 +266,12 @@ pub fn Schedule.begin(edit self, worker: Size) {
     take_back_abandoned(edit @histories, edit @backlog)
   } else {
     @false_starts_in_a_row[worker] = 0
+
+    // There may be no room for more children, so just one worker comes back, for one try. If its
+    // test begins, that brings back the next.
+    if @false_starts_in_a_row.find(max_false_starts) is some(idle) {
+      @false_starts_in_a_row[idle] -= 1
+    }
   }
 }
 

@@ -190,6 +190,7 @@ fn Referee.move(edit self, worker: Size, move: Move) {
     child.has_begun = true
     @abandoned = Set()
     if @false_starts[worker] == 3 { @false_starts = [0, 0, 0] } else { @false_starts[worker] = 0 }
+    if @false_starts.find(3) is some(idle) { @false_starts[idle] = 2 }
   } else if child.holds_test and child.given.size == 1 {
     if @false_starts[worker] == 3 { @abandoned.add(id) } else { @false_starts[worker] += 1 }
   }
