@@ -64,24 +64,22 @@ pub fn save(path: Path, histories: [History]) {
   // `update` takes turns with other runs, and replaces the file all at once.
   claim never uses files except [io.update]
 
-  io.update(path, contents => updated_file(contents, histories))
-}
+  io.update(path, contents => {
+    // A file that can't be read isn't replaced, and the new one has the other times.
+    claim if succeeds and contents is some(saved) {
+      json.decode_saved<Durations>(saved) returns before
+        and if json.decode_saved<Durations>(result) returns after {
+          keeps_untimed(after, before, histories)
+        }
+    }
 
-fn updated_file(contents: [u8]?, histories: [History]) -> List<u8> {
-  // A file that can't be read isn't replaced, and whoever reads the new one finds the other times.
-  claim if succeeds and contents is some(saved) {
-    json.decode_saved<Durations>(saved) returns before
-      and if json.decode_saved<Durations>(result) returns after {
-        keeps_untimed(after, before, histories)
-      }
-  }
+    var durations = if contents is some(saved) {
+      json.decode_saved<Durations>(saved)
+    } else {
+      Durations {}
+    }
 
-  var durations = if contents is some(saved) {
-    json.decode_saved<Durations>(saved)
-  } else {
-    Durations {}
-  }
-
-  durations.learn(histories)
-  concat([json.pretty(json.encode(durations)), "\n"])
+    durations.learn(histories)
+    concat([json.pretty(json.encode(durations)), "\n"])
+  })
 }

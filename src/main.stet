@@ -80,6 +80,12 @@ fn plan(options: Options) -> Schedule {
 // Saves the durations and prints the report, each even if the other fails. Returns the exit code.
 fn conclude(options: Options, histories: [History]) -> u8 {
   claim if result == 0 { histories.all(history => history.has_passed()) }
+  claim if durations.save returned _ and io.write_stdout returned _ {
+    result == Int(not histories.all(history => history.has_passed()))
+  }
+
+  claim durations.save.calls.size == 1
+  claim before durations.save(_, saved) { saved == histories }
 
   // Whatever else fails, the report is printed, and just once.
   claim io.write_stdout.calls.size == 1
@@ -106,6 +112,9 @@ fn complain(exit_code: u8, message: Str) -> u8 {
 
 fn main() -> u8 {
   claim after runner.run(_, _, _) returned _ { conclude called }
+  claim before conclude(_, reported) {
+    any runner.run(_, _, _) returned ran { reported == ran }
+  }
 
   // Apart from printing its help, it only exits with 0 when the suite is green.
   claim if result == 0 { conclude returned 0 or cli.report called }
