@@ -15,5 +15,6 @@ run_test() {
 while IFS= read -r name; do
   printf '##testdeal start %s\n' "$name"
   if run_test "$name" < /dev/null; then result=pass; else result=fail; fi
-  printf '##testdeal %s %s\n' "$result" "$name"
+  # The test's own output may not have ended its line.
+  printf '\n##testdeal %s %s\n' "$result" "$name"
 done
