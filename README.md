@@ -41,16 +41,16 @@ It reads one test's name from standard input, prints `##testdeal start NAME`, ru
 These are proved for every call that returns. Each says where its proof stops.
 
 - **Every listed test is reported once.** The list reader drops, repeats and invents no name. The report's data has one entry for each of those names, with all its attempts, even if the run is interrupted. Once the run returns, the report is written to standard output once, even if saving fails. Turning that data into text or JSON, the list's order and catching signals are only tested.
-- **Verdicts match the attempts.** A test is flaky exactly when it has both a pass and an attempt that didn't pass, and nothing follows a pass. The exit code is 0 only if every test has a pass, or for `--help`.
+- **Verdicts match the attempts.** A test is flaky exactly when it has both a pass and an attempt that didn't pass, and nothing follows a pass. The exit code is 0 only if every test has a pass, or for `--help`. The other exit codes are only tested.
 - **A test only passes if a `pass` with its name was read.** A `fail` that's read before its child begins another test or ends makes the attempt a failure. If the child ends badly, the pass counts only if it began its line. Picking the messages out of a child's output is only tested, and a test can still imitate one (see NOTES.md).
 - **Losing a child costs one attempt of the test that it had begun,** and none of any other, so bystanders keep their retries. Each attempt is added to the test that made it, and none is dropped.
 - **The bystander mark** goes to exactly the tests that hadn't begun, and that a lost child had been sent or had in its batch. It reaches the report's data unchanged. Which batch a test is in is only tested.
-- **A test that's owed a run is in exactly one place,** in line or with one child. One that has passed, used its retries or been abandoned is in none. A retry is only handed to a new child. That no test follows it there, and that the real children are sent what the scheduler says, are only tested.
-- **No worker is idle while a test waits,** after each round of orders, unless it has given up after three children in a row that began no test. Balance is only tested.
-- **No test is left behind.** Unless it's interrupted, a run only ends when each test has passed, used its retries or been abandoned. A test is only abandoned when a new child was sent that very test, with no other child running, and ended without beginning it.
+- **A test that's owed a run is in exactly one place,** in line or with one child. One that has passed, used its retries or been abandoned is in none. A retry is only handed to a new child. That it waits for the old child to end, that no test follows it in the new one, and that the real children are sent what the scheduler says, are only tested.
+- **No worker is idle while a test waits,** after each round of orders, unless it has given up after three children in a row that began no test. Each test that begins brings back at least one such worker. A worker whose child has yet to exit counts as busy. Balance is only tested.
+- **No test is left behind.** Unless it's interrupted, a run only ends when each test has passed, used its retries or been abandoned. A test is only abandoned when a new child was sent that very test, with no other child running, and ended without beginning it. It only stays so if no test begins afterward.
 - **A schedule can't go on forever.** It takes only finitely many orders, starts, results and exits. That each of those comes in time, by a timeout if need be, is only tested.
 - **Saving keeps the times of tests that didn't run.** If the new file can be read, it has those just as the old one did, and a file that can't be read isn't replaced. That the new one can be read, the new times themselves, two runs at once and failing disks are only tested.
 
 Checked at run time: that the scheduler is told of events in a possible order, that a run begins with no attempts, and that a crash or a hang is never recorded as a pass.
 
-The tests use simulated children and disks, with generated suites, transcripts and signal times, and real processes with up to 100,000 tests.
+The tests use simulated children and disks, with generated suites, transcripts, signal times and suspensions, and real processes with up to 100,000 tests.

@@ -77,7 +77,7 @@ pub type Schedule {
   claim every method except [next_order] { @distance_to_end() < old @distance_to_end() }
 
 // Three counts that can't go below 0, compared in order: the attempts that may still be made, the
-// false starts that workers may still make, and the steps until each child next uses one of those.
+// false starts that may come before the next, and the steps until each child uses one of those.
 pub spec fn Schedule.distance_to_end(self) -> (Int, Int, Int) {
   claim result.0 >= 0 and result.1 >= 0 and result.2 >= 0
 
@@ -199,7 +199,7 @@ pub fn Schedule.next_order(edit self, worker: Size) -> Order? {
     old @child_of(worker) == :absent and @child_of(worker) == :starting(id)
   }
 
-  // A retry never follows another test in its child, and no test follows a retry.
+  // A retry never follows another test in its child.
   claim if result is some(:send(id)) {
     @histories[id].attempts.is_empty()
       and old @child_of(worker) == :ready
