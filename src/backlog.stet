@@ -103,13 +103,7 @@ pub fn Backlog.put_each_first(edit self, worker: Size, ids: [TestId]) {
     @copies(other) == (old self).copies(other) + ids.count(each => each == other)
   }
 
-  for at, id in ids {
-    invariant every other: Int {
-      @copies(other) == (old self).copies(other) + ids[..at].count(each => each == other)
-    }
-
-    @put_first(worker, id)
-  }
+  for id in ids { @put_first(worker, id) }
 }
 
 // Puts the test behind those of every batch.

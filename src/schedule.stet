@@ -289,16 +289,6 @@ fn take_back_abandoned(edit histories: [History], edit waiting: Backlog) {
   }
 
   for id in 0..histories.size {
-    invariant every other, before in old histories {
-      histories[other].is_abandoned == (other >= id and before.is_abandoned)
-    }
-
-    invariant every other: Int {
-      waiting.copies(other)
-        == (old waiting).copies(other)
-          + Int(0 <= other < id and (old histories)[other].is_abandoned)
-    }
-
     if histories[id].is_abandoned {
       histories[id].take_back()
       waiting.postpone(id)
