@@ -14,7 +14,9 @@ run_test() {
 
 while IFS= read -r name; do
   printf '##testdeal start %s\n' "$name"
-  if run_test "$name" < /dev/null; then result=pass; else result=fail; fi
-  # The test's own output may not have ended its line.
-  printf '\n##testdeal %s %s\n' "$result" "$name"
+  if run_test "$name" < /dev/null; then
+    printf '\n##testdeal pass %s\n' "$name"  # The test's own output may not have ended its line.
+  else
+    printf '##testdeal fail %s\n' "$name"
+  fi
 done
