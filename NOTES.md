@@ -1,13 +1,9 @@
 # Notes
 
 ## Open questions
-- Should a flaky test fail the run? For now it doesn't.
 - Should a child that crashes outside any test, as in its teardown, fail the run? For now it's shown on standard error with its output, and no test is blamed.
 - Should a run stop early if its command looks broken? For now it doesn't, since that looks just like a list whose first tests can't be loaded. So a broken command is started once for every test, one at a time, and one that hangs takes a timeout for each.
 - Should the runner wait for a command that can't start yet, as when its database is still coming up? For now there's no pause between tries, so an outage that outlasts one try of each remaining test leaves them all unrun.
-- Should a worker that has given up try again on a timer? For now it waits for another test to begin, so it can sit out one long test. And where there's no room for `--jobs` children, each test that begins costs one more failed start, with its warning.
-- Should messages carry a secret, or have a channel of their own? They share the tests' output, so some can't be told from it. A test still passes if it prints its own pass at the start of a line and then crashes or hangs, or prints it anywhere and exits with 0. And a real pass that follows other text on its line is lost if the child then crashes. A test that prints its own pass anywhere gets up to one more timeout, and the next test waits for it. One that prints its own `fail` has failed. Either cure would change every adapter.
-- Does "retry alone" mean with no other test running? For now it means in a child of its own, while the other workers carry on.
 - The spec gives no format for progress messages, so README.md defines one, and each test framework needs a small adapter. It has no "skipped", since the report has no such verdict.
 
 ## Rules that must always hold
@@ -20,6 +16,14 @@
 7. Saving durations never loses those of tests that this run didn't time.
 
 ## Other rules
+The owner has settled these:
+- A flaky test doesn't fail the run.
+- "Retry alone" means in a child of its own, while the other workers carry on.
+- A worker that has given up doesn't come back on a timer, so it can sit out one long test.
+- Messages share the tests' output, with no secret. README.md says how a test can imitate one.
+- SIGQUIT may end the runner with no report.
+
+And the rest:
 - Names are trimmed, blank lines are skipped, and a repeated name is one test. The report keeps the list's order.
 - An empty list, a damaged durations file and a missing program are refused before any test runs.
 - A test with no past time is expected to take the median of the listed tests that have one.
@@ -33,7 +37,7 @@
 - A message may follow other text on its line, and may come on standard output or standard error. If a line seems to hold several, the last one counts, unless it's part of the name of the child's test.
 - A pass counts once the child begins its next test or ends. Until then, another `pass` or a `fail` for that test replaces it. A `fail` is final.
 - If the child crashes, hangs or is interrupted in that time, the pass counts only if it began its line. Otherwise the test is taken to have still been running.
-- If a child ends without beginning any test, the test that it was sent goes behind all the others. A worker gives up after three such children in a row, and leaves its tests to the others. Each test that begins gives one such worker another try.
+- If a child ends without beginning any test, the test that it was sent goes behind all the others. A worker gives up after three such children in a row, and leaves its tests to the others. Each test that begins gives one such worker another try, so where there's no room for `--jobs` children, each costs one more failed start, with its warning.
 - Once all workers have given up, each remaining test is sent to a new child, with no other running. If that child doesn't begin it, that test alone is abandoned, and is unrun, or failed if it was a retry. If it does, all the workers come back, and the tests that were abandoned go behind all the others.
 - SIGINT, SIGTERM or SIGHUP stops the children, saves the durations, prints the report, and ends the runner by that signal. One that comes during the save or the report lets those finish. A second Ctrl-C ends it at once, and so does still being busy 30 seconds after a signal. An attempt that's cut short doesn't count, so its test is unrun, or failed if that was a retry. What the children print after the signal isn't shown.
 - The report keeps the last 64 KiB of an attempt's output, and none for a test that passes first time.

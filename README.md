@@ -33,8 +33,15 @@ It exits with 0 if every test is passed or flaky, 1 if any is failed or unrun, 2
 It reads one test's name from standard input, prints `##testdeal start NAME`, runs the test, and prints `##testdeal pass NAME` or `##testdeal fail NAME`. It repeats that until its input ends. example/worker.sh is one to copy.
 
 - The next name only comes after a result, so don't read ahead, or let a test read that input.
-- End each message with a newline, and flush it. Begin it on a new line if you can: a `pass` that follows other text doesn't count if the child crashes or hangs before its next `start`.
+- End each message with a newline, and flush it.
+- Print a newline before `pass`, since the test's output may not have ended its line. A `pass` that follows other text doesn't count if the child crashes, hangs or exits with other than 0 before its next `start`.
 - Print `start` before any work for that test, such as loading it, and print its errors before `fail`.
+
+Messages share the tests' output and carry no secret, so a test can imitate one by printing the same text:
+
+- A test that prints `##testdeal pass NAME` with its own name passes, unless a `fail` follows. At the start of a line, that holds even if the test then crashes or hangs. Elsewhere on a line, it holds if the test then exits with 0. Either way the test gets up to one more timeout, and the next test waits for it.
+- A test that prints its own `fail` has failed.
+- Any other message is out of turn, and counts as a crash.
 
 ## What's proved, and what's tested
 
@@ -42,7 +49,7 @@ These are proved for every call that returns. Each says where its proof stops.
 
 - **Every listed test is reported once.** The list reader drops, repeats and invents no name. The report's data has one entry for each of those names, with all its attempts, even if the run is interrupted. Once the run returns, the report is written to standard output once, even if saving fails. Turning that data into text or JSON, the list's order and catching signals are only tested.
 - **Verdicts match the attempts.** A test is flaky exactly when it has both a pass and an attempt that didn't pass, and nothing follows a pass. The exit code is 0 only if every test has a pass, or for `--help`. The other exit codes are only tested.
-- **A test only passes if a `pass` with its name was read.** A `fail` that's read before its child begins another test or ends makes the attempt a failure. If the child ends badly, the pass counts only if it began its line. Picking the messages out of a child's output is only tested, and a test can still imitate one (see NOTES.md).
+- **A test only passes if a `pass` with its name was read.** A `fail` that's read before its child begins another test or ends makes the attempt a failure. If the child ends badly, the pass counts only if it began its line. Picking the messages out of a child's output is only tested, and a test can still imitate one (see above).
 - **Losing a child costs one attempt of the test that it had begun,** and none of any other, so bystanders keep their retries. Each attempt is added to the test that made it, and none is dropped.
 - **The bystander mark** goes to exactly the tests that hadn't begun, and that a lost child had been sent or had in its batch. It reaches the report's data unchanged. Which batch a test is in is only tested.
 - **A test that's owed a run is in exactly one place,** in line or with one child. One that has passed, used its retries or been abandoned is in none. A retry is only handed to a new child. That it waits for the old child to end, that no test follows it in the new one, and that the real children are sent what the scheduler says, are only tested.
