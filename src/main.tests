@@ -273,6 +273,40 @@ test "a child that won't exit is stopped, and its results stand" {
   )
 }
 
+test "a child that leaks after its tests have passed fails the run" {
+  run_as_written()
+  with_suite(["a", "b"], () => {
+    Exec.register("scripted", Script {
+      steps: [
+        :stdout("##testdeal start a\n##testdeal pass a\n"),
+        :read_until("b\n"),
+        :stdout("##testdeal start b\n##testdeal pass b\n"),
+        :read_to_end,
+        :stdout("LeakSanitizer: 64 bytes leaked\n"),
+      ],
+      code: 23,
+    })
+
+    expect run_command("-j1 -t list scripted") == CommandResult {
+      exit_code: 1,
+      stdout: """
+        passed  a  (0s)
+        passed  b  (0s)
+        teardown failed: the child exited with code 23
+            | LeakSanitizer: 64 bytes leaked
+
+        2 tests: 2 passed, 0 failed, 0 flaky, 0 unrun; 1 failed teardown
+
+        """,
+      stderr: """
+        testdeal: after its last test, a child exited with code 23
+            | LeakSanitizer: 64 bytes leaked
+
+        """,
+    }
+  })
+}
+
 test "only a test's own start and pass make it passed" {
   (output, verdict, reason) = each(
     ("##testdeal start a\n", "failed", "exited with code 0"),
