@@ -11,8 +11,9 @@ fn say(line: Str) { io.write_stdout("{line}\n") }
 
 // A test's name is its script. "b 2s crash pass" takes 2 seconds, crashes its child the first time,
 // and passes the second. Each attempt is logged in the file "began", with its place in its child.
+// A last word such as "then-leak" says how the child ends, if no other test follows in it.
 fn serve_tests() -> u8 {
-  var input = io.stdin(), place = 0
+  var input = io.stdin(), place = 0, latest_name = "", has_failure = false
   while input.read_line() is some(line) {
     name = line.utf8_lossy()
     words = name.words().list()
@@ -49,9 +50,32 @@ fn serve_tests() -> u8 {
       }
       word => say("##testdeal {word} {name}")
     }
+
+    latest_name = name
+    if words[1 + attempt].contains("fail") { has_failure = true }
   }
 
-  0
+  tear_down(latest_name, has_failure)
+}
+
+table Teardown | word: Str     | reason: Str {
+  tidy         | "then-close"  | ""
+  leaking      | "then-leak"   | "exited with code 23"
+  stuck        | "then-hang"   | "made no progress for 2s"
+  babbling     | "then-babble" | "said \"start x\" out of turn"
+}
+
+// A child that's about to end badly, though all its tests passed, owns up in the file "confessed".
+fn tear_down(latest_name: Str, has_failure: Bool) -> u8 {
+  teardown = Teardown.all.first_where(each => latest_name.ends_with(each.word)) else return 0
+  say("closing {latest_name}")
+  if teardown is not :tidy and not has_failure {
+    io.append_lines("confessed", "{teardown.reason}: closing {latest_name}\n")
+  }
+
+  if teardown is :babbling { say("##testdeal start x") }
+  if teardown is :stuck { _ = tasks.sleep(forever) }
+  if teardown is :leaking { 23 } else { 0 }
 }
 
 fn count_start() -> Size {
@@ -507,6 +531,50 @@ test "a test's entry depends on its own behavior alone, whatever runs beside it"
 
       if jobs == 1 and others.any(other => other.0 is :crashing | :hanging) { expect is_bystander }
     }
+  })
+}
+
+type UntidyPlans = List<(Act, Act, Teardown)> where 1 <= it.size <= 5
+
+test "every failed teardown is listed and fails the run, and no test pays for it" (
+  plans: UntidyPlans,
+  jobs: FewJobs,
+  has_retry: Bool,
+) {
+  names = List.filled_by(plans.size, at => {
+    (first, second, teardown) = plans[at]
+    "t{at}: 1s {first.word} {second.word} {teardown.word}"
+  })
+
+  with_suite(names.map(name => name[..]), () => {
+    ran = run_command("--json -j{jobs} --retries {Int(has_retry)} --timeout 2s -t list suite")
+    printed = json.parse(ran.stdout)
+    var has_all_passed = true
+    for at, (first, second, _) in plans {
+      outcomes: List<Str> = if first.outcome == "passed" or not has_retry {
+        [first.outcome]
+      } else {
+        [first.outcome, second.outcome]
+      }
+
+      attempts = printed.at("tests").item(at).at("attempts")
+      expect attempts.items().map(attempt => attempt.at("outcome").text()).join(" ")
+        == outcomes.join(" ")
+      if not outcomes.has("passed") { has_all_passed = false }
+    }
+
+    confessed = read_file("confessed") else ""
+    expect ran.exit_code == Int(not has_all_passed or confessed != "")
+    expect ran.stdout.contains("failed_teardowns") == (confessed != "")
+    if confessed == "" { return }
+
+    // With several workers, a child that hangs may end after one that owned up later.
+    listed = printed.at("failed_teardowns")
+      .items()
+      .map(entry => "{entry.at("reason").text()}: {entry.at("output").text()}")
+      .join("")
+    expect listed.lines().sorted() == confessed.lines().sorted()
+    if jobs == 1 { expect listed == confessed }
   })
 }
 
