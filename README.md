@@ -26,7 +26,7 @@ The options come before the program, which gets all that follows it.
 | `--durations FILE` | past times, as `{"milliseconds": {"NAME": 1200}}`, made if it's missing | test-durations.json |
 | `--json` | print the report as JSON | |
 
-It exits with 0 if every test is passed or flaky, 1 if any is failed or unrun, 2 if it refused its input, and 3 if it couldn't write the report or the durations.
+It exits with 0 if every test is passed or flaky and no teardown failed, 1 if any test is failed or unrun or a teardown failed, 2 if it refused its input, and 3 if it couldn't write the report or the durations.
 
 ## What a child does
 
@@ -43,14 +43,26 @@ Messages share the tests' output and carry no secret, so a test can imitate one 
 - A test that prints its own `fail` has failed.
 - Any other message is out of turn, and counts as a crash.
 
+## When a child ends badly
+
+A *failed teardown* is a child that passed every test that it began and then, after its input was closed, exits with other than 0, crashes or hangs. It fails the run, but no test is blamed or retried for it. It isn't one if a test failed in that child, or if an interrupt stopped it.
+
+Failed teardowns are listed after the last test, in the order in which the children ended, each with the output since its child's last result. The summary counts them. In JSON they follow `tests`, as `"failed_teardowns":[{"reason":"exited with code 23","output":"…"}]`, which is left out if there are none.
+
+    teardown failed: the child exited with code 23
+        | LeakSanitizer: 64 bytes leaked
+
+    2 tests: 2 passed, 0 failed, 0 flaky, 0 unrun; 1 failed teardown
+
 ## What's proved, and what's tested
 
 These are proved for every call that returns. Each says where its proof stops.
 
 - **Every listed test is reported once.** The list reader drops, repeats and invents no name. The report's data has one entry for each of those names, with all its attempts, even if the run is interrupted. Once the run returns, the report is written to standard output once, even if saving fails. Turning that data into text or JSON, the list's order and catching signals are only tested.
-- **Verdicts match the attempts.** A test is flaky exactly when it has both a pass and an attempt that didn't pass, and nothing follows a pass. The exit code is 0 only if every test has a pass, or for `--help`. The other exit codes are only tested.
+- **Verdicts match the attempts.** A test is flaky exactly when it has both a pass and an attempt that didn't pass, and nothing follows a pass. The exit code is 0 only if every test has a pass and the run returned no failed teardown, or for `--help`. The other exit codes are only tested.
 - **A test only passes if a `pass` with its name was read.** A `fail` that's read before its child begins another test or ends makes the attempt a failure. If the child ends badly, the pass counts only if it began its line. Picking the messages out of a child's output is only tested, and a test can still imitate one (see above).
 - **Losing a child costs one attempt of the test that it had begun,** and none of any other, so bystanders keep their retries. Each attempt is added to the test that made it, and none is dropped.
+- **A failed teardown is recorded** exactly when a dismissed child, in which every test passed, ends badly. It adds no attempt to any test, and all that the run returns reach the report's data. That the run returns each one that it recorded, their order and text, the tests' saved times, and that a dismissed child's input is really closed, are only tested.
 - **The bystander mark** goes to exactly the tests that hadn't begun, and that a lost child had been sent or had in its batch. It reaches the report's data unchanged. Which batch a test is in is only tested.
 - **A test that's owed a run is in exactly one place,** in line or with one child. One that has passed, used its retries or been abandoned is in none. A retry is only handed to a new child. That it waits for the old child to end, that no test follows it in the new one, and that the real children are sent what the scheduler says, are only tested.
 - **No worker is idle while a test waits,** after each round of orders, unless it has given up after three children in a row that began no test. Each test that begins brings back at least one such worker. A worker whose child has yet to exit counts as busy. Balance is only tested.

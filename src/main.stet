@@ -9,7 +9,7 @@ import tasks
 import unix
 import ./durations
 import ./report { Report }
-import ./results { History }
+import ./results { Run }
 import ./runner
 import ./schedule { Schedule }
 import ./test_list
@@ -50,8 +50,8 @@ fn Options.durations_path(self) -> Path {
 }
 
 // The report is made of exactly the tests that were read from the list.
-claim before report.Report.new(histories) {
-  any test_list.parse(_) returned names { results.are_named(histories, names) }
+claim before report.Report.new(run) {
+  any test_list.parse(_) returned names { results.are_named(run.histories, names) }
 }
 
 fn plan(options: Options) -> Schedule {
@@ -78,27 +78,27 @@ fn plan(options: Options) -> Schedule {
 }
 
 // Saves the durations and prints the report, each even if the other fails. Returns the exit code.
-fn conclude(options: Options, histories: [History]) -> u8 {
-  claim if result == 0 { histories.all(history => history.has_passed()) }
-  claim if durations.save returned _ and io.write_stdout returned _ {
-    result == Int(not histories.all(history => history.has_passed()))
-  }
+fn conclude(options: Options, run: Run) -> u8 {
+  spec is_green =
+    run.histories.all(history => history.has_passed()) and run.failed_teardowns.is_empty()
+  claim if result == 0 { is_green }
+  claim if durations.save returned _ and io.write_stdout returned _ { result == Int(not is_green) }
 
   claim durations.save.calls.size == 1
-  claim before durations.save(_, saved) { saved == histories }
+  claim before durations.save(_, saved) { saved == run.histories }
 
   // Whatever else fails, the report is printed, and just once.
   claim io.write_stdout.calls.size == 1
   claim before io.write_stdout(printed) {
-    printed == Report(histories).to_text().bytes or printed == Report(histories).to_json().bytes
+    printed == Report(run).to_text().bytes or printed == Report(run).to_json().bytes
   }
 
-  var exit_code: u8 = if results.is_success(histories) { 0 } else { exit_tests_failed }
-  durations.save(options.durations_path(), histories) catch e {
+  var exit_code: u8 = if run.is_success() { 0 } else { exit_tests_failed }
+  durations.save(options.durations_path(), run.histories) catch e {
     exit_code = complain(exit_not_written, "can't save the durations: {e}")
   }
 
-  findings = Report(histories)
+  findings = Report(run)
   io.write_stdout(if options.json { findings.to_json() } else { findings.to_text() }) catch e {
     exit_code = complain(exit_not_written, "the report is incomplete: {e}")
   }
@@ -129,8 +129,8 @@ fn main() -> u8 {
   // Signals stay caught until the report is out, or one that came during the save would lose it.
   (exit_code, received) = sockets.until_signal([:int, :term, :hup], shutdown_time, () => {
     schedule = planned.take() else panic("this runs once")  // Taking it saves a copy.
-    histories = runner.run(schedule, command, options.timeout)
-    tasks.uncanceled(forever, () => conclude(options, histories))
+    run = runner.run(schedule, command, options.timeout)
+    tasks.uncanceled(forever, () => conclude(options, run))
   })
 
   // Shells expect a program to end by the signal that it received.

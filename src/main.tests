@@ -102,10 +102,12 @@ fn with_suite(tests: [Str], scene: fn()) {
 
 fn began() -> Text { (read_file("began") else "").lines().join(" ") }
 
-fn saved_names() -> List<Text> {
-  saved = read_file("test-durations.json") else return []
-  json.decode_saved<durations.Durations>(saved).milliseconds.keys().sorted()
+fn durations_saved() -> durations.Durations {
+  saved = read_file("test-durations.json") else return durations.Durations {}
+  json.decode_saved<durations.Durations>(saved)
 }
+
+fn saved_names() -> List<Text> { durations_saved().milliseconds.keys().sorted() }
 
 fn time_of(arguments: Str) -> Duration {
   start = Clock.monotonic()
@@ -163,7 +165,12 @@ test "a retry waits for the child in which the test failed, even if a worker is 
 test "a crash between tests is blamed on neither" {
   with_suite(["a 1s pass-and-crash", "b 1s pass-and-crash"], () => {
     ran = run_command("-j1 --retries 0 -t list suite")
-    expect ran.exit_code == 0 and began() == "a1 b1"
+    expect ran.exit_code == 1 and began() == "a1 b1"
+
+    // Only the second child's input had been closed.
+    expect ran.stdout.ends_with(
+      "2 passed, 0 failed, 0 flaky, 0 unrun (1 bystander); 1 failed teardown\n"
+    )
     expect ran.stderr.lines() == [
       "testdeal: before it began b 1s pass-and-crash, a child exited with code 4",
       "testdeal: after its last test, a child exited with code 4",
@@ -291,7 +298,8 @@ test "a child that won't exit is stopped, and its results stand" {
   with_script(
     Script { steps: [:stdout("##testdeal start a\n##testdeal pass a\n"), :sleep(1h)] },
     ran => {
-      expect ran.exit_code == 0
+      expect ran.exit_code == 1 and ran.stdout.starts_with("passed  a  (0s)\n")
+      expect ran.stdout.contains("\nteardown failed: the child made no progress for 5s\n")
       expect ran.stderr == "testdeal: after its last test, a child made no progress for 5s\n"
     },
   )
@@ -328,6 +336,47 @@ test "a child that leaks after its tests have passed fails the run" {
 
         """,
     }
+  })
+}
+
+test "failed teardowns are listed as their children end, and change no saved time" {
+  with_suite(["a 1s pass then-hang", "b 2s pass then-leak"], () => {
+    ran = run_command("-j2 --timeout 3s -t list suite")
+    expect ran.exit_code == 1 and ran.stdout == """
+      passed  a 1s pass then-hang  (1.004s)
+      passed  b 2s pass then-leak  (2.004s)
+      teardown failed: the child exited with code 23
+          | closing b 2s pass then-leak
+      teardown failed: the child made no progress for 3s
+          | closing a 1s pass then-hang
+
+      2 tests: 2 passed, 0 failed, 0 flaky, 0 unrun; 2 failed teardowns
+
+      """
+    expect durations_saved().milliseconds.values() == [1004, 2004]
+  })
+}
+
+test "a retry's child can fail its teardown, but not a child in which a test failed" {
+  with_suite(["a 1s fail pass then-leak"], () => {
+    ran = run_command("-t list suite")
+    expect ran.exit_code == 1 and ran.stderr.count("exited with code 23") == 2
+    expect ran.stdout.ends_with("1 flaky, 0 unrun; 1 failed teardown\n")
+
+    write_file("other", "b 1s fail\nc 1s pass then-leak")
+    expect run_command("-j1 --retries 0 -t other suite").stdout
+      .ends_with("1 passed, 1 failed, 0 flaky, 0 unrun\n")
+  })
+}
+
+test "an interrupt keeps the failed teardowns so far, and adds none" {
+  with_suite(["a 1s pass then-hang", "b 1s pass then-leak"], () => {
+    process = start_command("-j2 -t list suite")
+    _ = tasks.sleep(10s)
+    process.signal(:term)
+    expect process.wait_for_exit(5s) == 143
+    expect process.stdout().contains("teardown failed: the child exited with code 23\n")
+    expect process.stdout().ends_with("2 passed, 0 failed, 0 flaky, 0 unrun; 1 failed teardown\n")
   })
 }
 
@@ -426,6 +475,17 @@ fn model_verdict(lines: [Line], ending: Ending) -> Str {
   if ends_well or messages[passes - 1] is :pass_a { "passed" } else { "failed" }
 }
 
+// Whether that child, once "a" has passed, goes wrong after its input is closed. Unless it pauses,
+// the runner hears all that it says, and any exit, before there's a chance to close that.
+fn model_fails_teardown(lines: [Line], ending: Ending, pause: Bool) -> Bool {
+  is_out_of_turn = lines.any(line => line is not :noise | :pass_a | :logged_pass_a)
+  if pause {
+    is_out_of_turn or ending is not :cleanly
+  } else {
+    not is_out_of_turn and ending is :never_ending
+  }
+}
+
 test "whatever a child says during a test, the verdict is the model's" (
   lines: Lines,
   ending: Ending,
@@ -439,8 +499,11 @@ test "whatever a child says during a test, the verdict is the model's" (
 
   if ending is :never_ending { steps.push(:sleep(1h)) }
   verdict = model_verdict(lines, ending)
+  fails_teardown = verdict == "passed" and model_fails_teardown(lines, ending, pause)
   with_script(Script { steps, code: if ending is :by_crash { 3 } else { 0 } }, ran => {
-    expect ran.stdout.starts_with("{verdict}  a") and ran.exit_code == Int(verdict == "failed")
+    expect ran.stdout.starts_with("{verdict}  a")
+    expect ran.stdout.contains("\nteardown failed: ") == fails_teardown
+    expect ran.exit_code == Int(verdict == "failed" or fails_teardown)
   })
 }
 

@@ -1,4 +1,4 @@
-// What happened to each test, and what to call it.
+// What happened in a run and to each of its tests, and what to call it.
 import json { Json }
 import time { Milliseconds }
 
@@ -82,9 +82,20 @@ pub spec fn are_same_tests(after: [History], before: [History]) -> Bool {
   after.size == before.size and every at, history in after { history.name == before[at].name }
 }
 
-pub fn is_success(histories: [History]) -> Bool {
-  // A suite is never green while one of its tests has yet to pass, nor red once they all have.
-  claim result == histories.all(history => history.has_passed())
+// A child that passed every test that it began, and ended badly after its input was closed.
+pub data FailedTeardown {
+  reason: Text,
+  output: Text,  // What the child printed after its last result.
+}
 
-  histories.all(history => history.verdict() is :passed | :flaky)
+pub data Run {
+  histories: List<History>,                     // By test.
+  failed_teardowns: List<FailedTeardown> = [],  // In the order in which the children ended.
+}
+
+pub fn Run.is_success(self) -> Bool {
+  // A run is green exactly when every test has a pass and no teardown failed.
+  claim result == (@histories.all(history => history.has_passed()) and @failed_teardowns.size == 0)
+
+  @failed_teardowns.is_empty() and @histories.all(history => history.verdict() is :passed | :flaky)
 }

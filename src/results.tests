@@ -22,7 +22,7 @@ test "a test is due until it passes or has used its retries" {
 }
 
 test "a flaky test doesn't fail the suite, but an unrun one does" {
-  expect is_success([history_of([:passed]), history_of([:failed, :passed])])
-  expect not is_success([history_of([:passed]), history_of([])])
-  expect not is_success([history_of([:crashed])])
+  expect Run { histories: [history_of([:passed]), history_of([:failed, :passed])] }.is_success()
+  expect not Run { histories: [history_of([:passed]), history_of([])] }.is_success()
+  expect not Run { histories: [history_of([:crashed])] }.is_success()
 }

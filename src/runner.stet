@@ -8,7 +8,7 @@ import tasks
 import ./backlog { TestId }
 import ./listening { ListeningClock }
 import ./progress { Message, Transcript }
-import ./results { Attempt, History, Outcome }
+import ./results { Attempt, FailedTeardown, Outcome, Run }
 import ./schedule { Schedule, is_owed_a_run }
 
 // How long a child has between SIGTERM and SIGKILL, to clean up or to print where it's stuck.
@@ -36,8 +36,9 @@ type Runner {
   command: Command,
   timeout: Duration,
   clock: ListeningClock,
-  children: Children<Size>,                          // By worker.
-  watches: List<Watch>,                              // By worker.
+  children: Children<Size>,  // By worker.
+  watches: List<Watch>,      // By worker.
+  failed_teardowns: List<FailedTeardown> = [],
   heard: ProofOnly<List<Message>> = proof_only([]),  // Every message that a child has printed.
 }
   // No test has passed unless a child said so.
@@ -59,6 +60,8 @@ type Runner {
     results.are_same_tests(@schedule.histories, old @schedule.histories)
       and @schedule.retries == old @schedule.retries
   }
+  // Only a child's end changes the failed teardowns, so stopping for an interrupt adds none.
+  claim every method except [await_news, on_exit] { @failed_teardowns == old @failed_teardowns }
 
 spec fn has_pass_for(messages: [Message], name: Text) -> Bool {
   any message in messages { message.kind is :passed and message.test_name == name }
@@ -71,19 +74,20 @@ spec fn Runner.holds_pass(self, worker: Size, id: Int) -> Bool {
 
 // Runs tests until none is left that a worker will take, or this task is canceled. A child gets
 // `timeout` to begin a test, as long again to finish it, and as long to exit once it's dismissed.
-pub fn run(take schedule: Schedule, command: Command, timeout: Duration) -> List<History> {
+pub fn run(take schedule: Schedule, command: Command, timeout: Duration) -> Run {
   require schedule.histories.all(history => not history.has_run())
 
   // Even if the run is canceled, every test comes back.
-  claim results.are_same_tests(result, (old schedule).histories)
+  claim results.are_same_tests(result.histories, (old schedule).histories)
 
   // Unless it's canceled, it goes on until each test has passed, used its retries or been
   // abandoned.
   claim if not is_interrupted returned true {
-    every history in result { not is_owed_a_run(history, (old schedule).retries) }
+    every history in result.histories { not is_owed_a_run(history, (old schedule).retries) }
   }
 
-  longest_name = schedule.histories.map(history => history.name.size).max() else return []
+  longest_name = schedule.histories.map(history => history.name.size).max()
+    else return Run { histories: [] }
   now = Clock.monotonic()
   watch = Watch { transcript: Transcript(longest_name), began: now }
   watches = List.filled(schedule.worker_count(), watch)
@@ -103,7 +107,7 @@ pub fn run(take schedule: Schedule, command: Command, timeout: Duration) -> List
   }
 
   runner.stop_all()
-  runner.schedule.histories
+  Run { histories: runner.schedule.histories, failed_teardowns: runner.failed_teardowns }
 }
 
 // This is a function of its own so that `run`'s claim can name it.
@@ -174,6 +178,8 @@ fn Runner.time_to_next_tick(self) -> Duration {
 }
 
 fn Runner.await_news(edit self) {
+  claim @failed_teardowns.size >= old @failed_teardowns.size
+
   tasks.limit_waits(@time_to_next_tick(), () => @children.wait())
 
   now = Clock.monotonic()
@@ -292,6 +298,16 @@ fn Runner.on_exit(edit self, worker: Size, status: exec.ExitStatus, now: Monoton
       == before.attempts.size + Int(old @schedule.open_test(worker) == id)
   }
 
+  // A teardown fails exactly if the child was dismissed, passed every test, and ended badly.
+  claim @failed_teardowns.size
+    == old @failed_teardowns.size + Int(
+      old (@schedule.child_of(worker) is :leaving
+        and not @schedule.has_failure(worker)
+        and (@schedule.open_test(worker) is none
+          or @watches[worker].pass?.message.begins_line == true)
+        and (@watches[worker].fault is not none or status is not :exited(0)))
+    )
+
   fault = @watches[worker].fault.take()
   is_clean_exit = fault is none and status is :exited(0)
   cause = fault else Fault { outcome: :crashed, reason: describe(status) }
@@ -306,6 +322,11 @@ fn Runner.on_exit(edit self, worker: Size, status: exec.ExitStatus, now: Monoton
     warn("before it began {@name_of(id)}, a child {reason}", output)
   } else if not is_clean_exit {
     warn("after its last test, a child {reason}", output)
+
+    // Many frameworks exit with 1 because a test failed, which is no fault of the teardown.
+    if @schedule.child_of(worker) is :leaving and not @schedule.has_failure(worker) {
+      @failed_teardowns.push(FailedTeardown { reason, output })
+    }
   }
 
   @schedule.end_child(worker)
@@ -323,7 +344,7 @@ fn describe(status: exec.ExitStatus) -> Text {
   }
 }
 
-// Tells of trouble that's no test's fault, and so has no place in the report.
+// Tells of trouble that's no test's fault, and so has no place in a test's entry.
 fn warn(message: Str, output: Str) {
   io.print_error("testdeal: {printf.replace_control_chars(message)}")
   for line in output.lines() { io.print_error("    | {line}") }

@@ -29,6 +29,7 @@ data Worker {
   child: ChildState = :absent,
   unconfirmed: TestId? = none,  // The test before, if its pass is still held.
   to_retry: List<TestId> = [],  // They failed in this child, and go back in line when it ends.
+  has_failure: Bool = false,    // A test failed in this child, whether or not it's owed a retry.
 }
 
 pub type Schedule {
@@ -43,6 +44,7 @@ pub type Schedule {
     worker.unconfirmed is none or worker.child is :offered(_) | :ready | :spent | :leaving
   }
   claim every worker in @workers { worker.to_retry.is_empty() or worker.child is not :absent }
+  claim every worker in @workers { not worker.has_failure or worker.child is not :absent }
   claim not @workers.is_empty()
   claim every count in @false_starts_in_a_row { count <= max_false_starts }
   // A test that's owed a run is in exactly one place, in line or with a child. Any other is in
@@ -72,6 +74,9 @@ pub type Schedule {
     results.are_same_tests(@histories, old @histories)
       and @retries == old @retries
       and @workers.size == old @workers.size
+  }
+  claim every method except [finish, end_child] {
+    every each in 0..@workers.size { @has_failure(each) == old @has_failure(each) }
   }
   // Every order and every event brings the end nearer, so there can't be endlessly many.
   claim every method except [next_order] { @distance_to_end() < old @distance_to_end() }
@@ -155,6 +160,9 @@ pub fn Schedule.is_with(self, worker: Size, name: [u8]) -> Bool {
     or (@child_of(worker) is :starting(sent) | :offered(sent)
       and @histories[sent].name.bytes == name)
 }
+
+// Whether an attempt in the worker's present child has ended without a pass.
+pub fn Schedule.has_failure(self, worker: Size) -> Bool { @workers[worker].has_failure }
 
 pub fn Schedule.has_given_up(self, worker: Size) -> Bool {
   @false_starts_in_a_row[worker] >= max_false_starts
@@ -334,9 +342,15 @@ pub fn Schedule.finish(edit self, worker: Size, take attempt: Attempt) {
     @child_of(worker) is :spent
   }
 
+  claim every each in 0..@worker_count() {
+    @has_failure(each)
+      == (old @has_failure(each) or (each == worker and (old attempt).outcome is not :passed))
+  }
+
   id = @open_test(worker) else panic("a test is open")
   if @child_of(worker) is :running(_) { @workers[worker].child = state_after(@histories[id]) }
   @workers[worker].unconfirmed = none
+  if attempt.outcome is not :passed { @workers[worker].has_failure = true }
   @histories[id].add(attempt)
   if @histories[id].is_due(@retries) { @workers[worker].to_retry.push(id) }
 }
@@ -348,6 +362,9 @@ pub fn Schedule.end_child(edit self, worker: Size) {
   // No test loses a retry.
   claim has_same_attempts(@histories, old @histories) and @retries == old @retries
   claim @child_of(worker) is :absent
+  claim every each in 0..@worker_count() {
+    @has_failure(each) == (old @has_failure(each) and each != worker)
+  }
 
   // No test is abandoned for another's false start, so by Schedule's claim every other that was
   // owed a run is still in one place.
