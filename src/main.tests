@@ -201,6 +201,21 @@ test "a command that never begins a test leaves them all unrun, and shows why" {
   })
 }
 
+fn numbered(count: Size, script: Str) -> List<Text> {
+  List.filled_by(count, at => "t{at}: {script}")
+}
+
+test "a broken command isn't started once for every test" {
+  with_suite(numbered(100, "1s pass").map(name => name[..]), () => {
+    ran = run_command("-j8 -t list broken")
+    expect ran.stderr.count("no such module") == 8 * 3 + 10
+    expect ran.stderr.ends_with(
+      "testdeal: stopped, since 10 lone children in a row began no test\n"
+    )
+    expect ran.exit_code == 1 and ran.stdout.contains("0 passed, 0 failed, 0 flaky, 100 unrun")
+  })
+}
+
 test "tests that no child will begin don't keep the others from running" {
   jobs = each(1, 2)
   bad = List.filled_by(3 * jobs, at => "bad{at}: unloadable")
