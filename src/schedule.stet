@@ -78,6 +78,10 @@ pub type Schedule {
   claim every method except [finish, end_child] {
     every each in 0..@workers.size { @has_failure(each) == old @has_failure(each) }
   }
+  // Only a test that begins allows more children to be started.
+  claim every method except [begin] {
+    every each in 0..@workers.size { @starts_left(each) <= old @starts_left(each) }
+  }
   // Every order and every event brings the end nearer, so there can't be endlessly many.
   claim every method except [next_order] { @distance_to_end() < old @distance_to_end() }
 
@@ -114,6 +118,15 @@ spec fn steps_left(child: ChildState) -> Int {
   }
 }
 
+// How many more children the worker may start, if no test begins. However long the list is, that's
+// three for each worker, and ten more for the first.
+spec fn Schedule.starts_left(self, worker: Size) -> Int {
+  3
+    - @false_starts_in_a_row[worker]
+    - Int(@workers[worker].child is :starting(_))
+    + if worker == 0 { 10 - @histories.count(history => history.is_abandoned) } else { 0 }
+}
+
 pub spec fn is_owed_a_run(history: History, retries: Size) -> Bool {
   history.is_due(retries) and not history.is_abandoned
 }
@@ -135,6 +148,8 @@ pub fn Schedule.new(tests: [Test], worker_count: Size, retries: Size) -> Schedul
       and not history.is_bystander
       and not history.is_abandoned
   }
+
+  claim every worker in 0..worker_count { result.starts_left(worker) == 3 + 10 * Int(worker == 0) }
 
   Schedule {
     histories: tests.map(listed => History(listed.name)),
@@ -205,6 +220,11 @@ pub fn Schedule.next_order(edit self, worker: Size) -> Order? {
   // The test that's handed out is the one that the child is then known to hold.
   claim if result is some(:start_child(id)) {
     old @child_of(worker) == :absent and @child_of(worker) == :starting(id)
+  }
+
+  // Each child uses up one of the worker's starts, and there's no child without one.
+  claim if result is some(:start_child(_)) {
+    @starts_left(worker) == old @starts_left(worker) - 1 and @starts_left(worker) >= 0
   }
 
   // A retry never follows another test in its child.
