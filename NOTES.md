@@ -2,7 +2,6 @@
 
 ## Open questions
 - Should a `pass` that follows other text on its line count when its child's teardown fails? For now it doesn't, since that looks just like a test that logs its own pass and then crashes (rule 3). So the test is retried and no failed teardown is listed, and the run can be green if the retry's child ends well. An adapter avoids this by printing a newline before `pass`.
-- Should a run stop early if its command looks broken? For now it doesn't, since that looks just like a list whose first tests can't be loaded. So a broken command is started once for every test, one at a time, and one that hangs takes a timeout for each.
 - Should the runner wait for a command that can't start yet, as when its database is still coming up? For now there's no pause between tries, so an outage that outlasts one try of each remaining test leaves them all unrun.
 - The spec gives no format for progress messages, so README.md defines one, and each test framework needs a small adapter. It has no "skipped", since the report has no such verdict.
 
@@ -15,6 +14,7 @@
 6. No worker sits idle while a test is waiting, unless its children keep ending without beginning one.
 7. Saving durations never loses those of tests that this run didn't time.
 8. A run exits with 0 only if every test has a pass and no teardown failed. A failed teardown never changes a test's verdict, attempts or saved time.
+9. However long the list is, a command that never begins a test is started at most three times for each worker and ten times more, and every test is still reported once.
 
 ## Other rules
 The owner has settled these:
@@ -41,6 +41,6 @@ And the rest:
 - A child's input is closed as soon as its last result is read. So if it exits badly right after that result, without waiting for its input to end, timing decides whether that's a failed teardown.
 - A failed teardown is also warned of on standard error, as is any other bad end outside a test. An interrupt keeps those that were found, but leaves out a child that was still being stopped for one.
 - If a child ends without beginning any test, the test that it was sent goes behind all the others. A worker gives up after three such children in a row, and leaves its tests to the others. Each test that begins gives one such worker another try, so where there's no room for `--jobs` children, each costs one more failed start, with its warning.
-- Once all workers have given up, each remaining test is sent to a new child, with no other running. If that child doesn't begin it, that test alone is abandoned, and is unrun, or failed if it was a retry. If it does, all the workers come back, and the tests that were abandoned go behind all the others.
+- Once all workers have given up, each remaining test is sent to a lone child, until ten in a row have begun none. The run then says that it stopped, even if the tenth had the last test. If a lone child doesn't begin its test, that test alone is abandoned, and is unrun, or failed if it was a retry. If it does, all the workers come back, and the tests that were abandoned go behind all the others.
 - SIGINT, SIGTERM or SIGHUP stops the children, saves the durations, prints the report, and ends the runner by that signal. One that comes during the save or the report lets those finish. A second Ctrl-C ends it at once, and so does still being busy 30 seconds after a signal. An attempt that's cut short doesn't count, so its test is unrun, or failed if that was a retry. What the children print after the signal isn't shown.
 - The report keeps the last 64 KiB of an attempt's or a failed teardown's output, and none for a test that passes first time.

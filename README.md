@@ -54,6 +54,14 @@ Failed teardowns are listed after the last test, in the order in which the child
 
     2 tests: 2 passed, 0 failed, 0 flaky, 0 unrun; 1 failed teardown
 
+## When the command looks broken
+
+A worker gives up after three children in a row that begin no test. Once all have given up, the remaining tests are sent to *lone children*, one at a time, with no other running.
+
+After ten lone children in a row begin no test, the run stops, and says so on standard error. Any test that begins resets that count. The tests that remain are unrun, or failed if they were owed a retry. The durations are saved, the report is printed, and the exit code is 1.
+
+Ten tests in a row that die before their `start` look the same as a broken command, so they can stop the run too, and leave healthy tests unrun.
+
 ## What's proved, and what's tested
 
 These are proved for every call that returns. Each says where its proof stops.
@@ -66,7 +74,8 @@ These are proved for every call that returns. Each says where its proof stops.
 - **The bystander mark** goes to exactly the tests that hadn't begun, and that a lost child had been sent or had in its batch. It reaches the report's data unchanged. Which batch a test is in is only tested.
 - **A test that's owed a run is in exactly one place,** in line or with one child. One that has passed, used its retries or been abandoned is in none. A retry is only handed to a new child. That it waits for the old child to end, that no test follows it in the new one, and that the real children are sent what the scheduler says, are only tested.
 - **No worker is idle while a test waits,** after each round of orders, unless it has given up after three children in a row that began no test. Each test that begins brings back at least one such worker. A worker whose child has yet to exit counts as busy. Balance is only tested.
-- **No test is left behind.** Unless it's interrupted, a run only ends when each test has passed, used its retries or been abandoned. A test is only abandoned when a new child was sent that very test, with no other child running, and ended without beginning it. It only stays so if no test begins afterward.
+- **No test is left behind.** Unless it's interrupted, or stops after ten lone children in a row began no test, a run only ends when each test has passed, used its retries or been abandoned. A test is only abandoned when a new child was sent that very test, with no other child running, and ended without beginning it. It only stays so if no test begins afterward.
+- **A command that never begins a test gets a fixed number of tries.** The schedule orders at most three children for each worker and ten more, however long the list is. That each order starts just one real child, and the message when the run stops, are only tested.
 - **A schedule can't go on forever.** It takes only finitely many orders, starts, results and exits. That each of those comes in time, by a timeout if need be, is only tested.
 - **Saving keeps the times of tests that didn't run.** If the new file can be read, it has those just as the old one did, and a file that can't be read isn't replaced. That the new one can be read, the new times themselves, two runs at once and failing disks are only tested.
 

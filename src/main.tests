@@ -89,7 +89,13 @@ fn play_program(program: Str) -> u8 {
     return 1
   }
 
-  if program == "late" and (count_start() catch _ { return 99 }) <= 5 { return 1 }
+  if program == "once" and (count_start() catch _ { return 99 }) > 1 { return 1 }
+
+  // "late5" only works after its fifth start.
+  if program.strip_prefix("late")?.to_int() is some(outage) {
+    if (count_start() catch _ { return 99 }) <= outage { return 1 }
+  }
+
   serve_tests() catch _ { 99 }
 }
 
@@ -229,8 +235,57 @@ test "tests that no child will begin don't keep the others from running" {
 test "a command that only works from its sixth start still runs every test" {
   names = List.filled_by(6, at => "t{at}: 1s pass")
   with_suite(names.map(name => name[..]), () => {
-    ran = run_command("-j1 --retries 0 -t list late")
+    ran = run_command("-j1 --retries 0 -t list late5")
     expect ran.stdout.contains("6 passed, 0 failed, 0 flaky, 0 unrun") and ran.exit_code == 0
+  })
+}
+
+test "the tenth lone child is the last chance" {
+  (outage, exit_code, counts) = each(
+    (12, 0, "12 passed, 0 failed, 0 flaky, 0 unrun"),
+    (13, 1, "0 passed, 0 failed, 0 flaky, 12 unrun"),
+  )
+
+  with_suite(numbered(12, "0s pass").map(name => name[..]), () => {
+    ran = run_command("-j1 -t list late{outage}")
+    expect ran.exit_code == exit_code and ran.stdout.ends_with("{counts} (12 bystanders)\n")
+    expect ran.stderr.contains("stopped") == (outage == 13)
+  })
+}
+
+test "a run that stops fails a test that was owed a retry, and saves its time" {
+  with_suite(numbered(12, "1s fail").map(name => name[..]), () => {
+    ran = run_command("-j1 -t list once")
+    expect ran.exit_code == 1 and ran.stderr.contains("stopped")
+    expect ran.stdout.starts_with("failed  t0: 1s fail\n  attempt 1 failed after 1.004s\n")
+    expect ran.stdout.ends_with("0 passed, 1 failed, 0 flaky, 11 unrun (11 bystanders)\n")
+    expect saved_names() == ["t0: 1s fail"]
+  })
+}
+
+type ListSize = Int where 1 <= it <= 30
+type Breakage = exiting | exiting_quietly | stalling | misspeaking
+
+test "however a command is broken, it gets a fixed number of tries, and each test is reported" (
+  size: ListSize,
+  jobs: FewJobs,
+  breakage: Breakage,
+) {
+  script = match breakage {
+    :exiting => Script { code: 1 }
+    :exiting_quietly => Script {}
+    :stalling => Script { steps: [:sleep(1h)] }
+    :misspeaking => Script { steps: [:stdout("##testdeal start x\n"), :read_to_end] }
+  }
+
+  names = numbered(size, "1s pass")
+  with_suite(names.map(name => name[..]), () => {
+    Exec.register("scripted", script)
+    ran = run_command("-j{jobs} --timeout 1s -t list scripted")
+    expect ran.stderr.count("before it began") == 3 * min(jobs, size) + min(size, 10)
+    expect ran.stderr.contains("stopped, since") == (size >= 10)
+    expect ran.exit_code == 1 and ran.stdout.lines().size == size + 2
+    for at, name in names { expect ran.stdout.lines()[at].starts_with("unrun   {name}") }
   })
 }
 

@@ -9,7 +9,7 @@ import ./backlog { TestId }
 import ./listening { ListeningClock }
 import ./progress { Message, Transcript }
 import ./results { Attempt, FailedTeardown, Outcome, Run }
-import ./schedule { Schedule, is_owed_a_run }
+import ./schedule { Schedule, has_ten_abandoned, is_owed_a_run, max_lone_false_starts }
 
 // How long a child has between SIGTERM and SIGKILL, to clean up or to print where it's stuck.
 const grace = 2s
@@ -81,9 +81,10 @@ pub fn run(take schedule: Schedule, command: Command, timeout: Duration) -> Run 
   claim results.are_same_tests(result.histories, (old schedule).histories)
 
   // Unless it's canceled, it goes on until each test has passed, used its retries or been
-  // abandoned.
+  // abandoned, or ten lone children in a row have begun none.
   claim if not is_interrupted returned true {
-    every history in result.histories { not is_owed_a_run(history, (old schedule).retries) }
+    has_ten_abandoned(result.histories)
+      or every history in result.histories { not is_owed_a_run(history, (old schedule).retries) }
   }
 
   longest_name = schedule.histories.map(history => history.name.size).max()
@@ -104,6 +105,10 @@ pub fn run(take schedule: Schedule, command: Command, timeout: Duration) -> Run 
     runner.give_orders()
     if not runner.schedule.has_children() { break }
     runner.await_news()
+  }
+
+  if runner.schedule.has_stopped() {
+    warn("stopped, since {max_lone_false_starts} lone children in a row began no test", "")
   }
 
   runner.stop_all()

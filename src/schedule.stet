@@ -5,12 +5,15 @@ import ./backlog { Backlog, TestId }
 import ./results { Attempt, History }
 
 // A false start is a child that ends without beginning any test. It costs no test a retry, so only
-// this limit keeps a broken command from being started forever.
+// the limits here keep a broken command from being started forever.
 const max_false_starts = 3
 
 // A false start may be the fault of the command, of one test, or of too many children at once. So
 // once every worker has given up, this one tries each remaining test, with no other child running.
 const last_resort = 0
+
+// After this many of those lone children in a row, the command is taken to be broken.
+pub const max_lone_false_starts = 10
 
 pub data Test { name: Text, expected_time: Duration }
 
@@ -38,6 +41,7 @@ pub type Schedule {
   backlog: Backlog,
   workers: List<Worker>,
   false_starts_in_a_row: List<Size>,  // By worker.
+  lone_false_starts: Size = 0,        // Since a test last began.
 }
   claim @false_starts_in_a_row.size == @backlog.batch_count() == @workers.size
   claim every worker in @workers {
@@ -69,6 +73,11 @@ pub type Schedule {
     not history.is_abandoned or every count in @false_starts_in_a_row { count == max_false_starts }
   }
   claim every history in @histories { not history.is_abandoned or history.is_due(@retries) }
+  claim @lone_false_starts == @histories.count(history => history.is_abandoned)
+  // Once the run has stopped, there's no child.
+  claim @lone_false_starts < max_lone_false_starts
+    or (@lone_false_starts == max_lone_false_starts
+      and every worker in @workers { worker.child is :absent })
   // No test is ever added, dropped or renamed.
   claim every method {
     results.are_same_tests(@histories, old @histories)
@@ -183,9 +192,24 @@ pub fn Schedule.has_given_up(self, worker: Size) -> Bool {
   @false_starts_in_a_row[worker] >= max_false_starts
 }
 
+// Whether the command looks so broken that no more children will be started.
+pub fn Schedule.has_stopped(self) -> Bool {
+  claim result == has_ten_abandoned(@histories)
+
+  @lone_false_starts == max_lone_false_starts
+}
+
+// Each lone child that begins no test abandons one, until a test begins. So this means that ten in
+// a row have begun none.
+pub spec fn has_ten_abandoned(histories: [History]) -> Bool {
+  histories.count(history => history.is_abandoned) == 10
+}
+
 fn Schedule.may_start_child(self, worker: Size) -> Bool {
   not @has_given_up(worker)
-    or (worker == last_resort and @false_starts_in_a_row.all(count => count >= max_false_starts))
+    or (worker == last_resort
+      and @false_starts_in_a_row.all(count => count >= max_false_starts)
+      and not @has_stopped())
 }
 
 // Whether the worker has a child, or a reason to have none.
@@ -194,14 +218,16 @@ pub spec fn Schedule.is_occupied(self, worker: Size) -> Bool {
     or every id: Int { @backlog.copies(id) == 0 }
     or (@false_starts_in_a_row[worker] == 3
       and (worker > 0 or any count in @false_starts_in_a_row { count < 3 }))
+    or has_ten_abandoned(@histories)
 }
 
 pub fn Schedule.has_children(self) -> Bool {
   claim result == any worker in 0..@worker_count() { @child_of(worker) is not :absent }
 
-  // If every worker has asked for work and none has a child, no test is left behind.
+  // If every worker has asked for work and none has a child, only a stop leaves tests behind.
   claim if not result and every worker in 0..@worker_count() { @is_occupied(worker) } {
-    every history in @histories { not is_owed_a_run(history, @retries) }
+    has_ten_abandoned(@histories)
+      or every history in @histories { not is_owed_a_run(history, @retries) }
   }
 
   @workers.any(worker => worker.child is not :absent)
@@ -291,6 +317,7 @@ pub fn Schedule.begin(edit self, worker: Size) {
   if is_last_resort {
     // The command works after all, so the other workers and the abandoned tests come back too.
     @false_starts_in_a_row = List.filled(@workers.size, 0)
+    @lone_false_starts = 0
     take_back_abandoned(edit @histories, edit @backlog)
   } else {
     @false_starts_in_a_row[worker] = 0
@@ -410,6 +437,7 @@ pub fn Schedule.end_child(edit self, worker: Size) {
     :starting(id) => {
       if @has_given_up(worker) {
         @histories[id].abandon()
+        @lone_false_starts += 1
       } else {
         // This test may be what keeps a child from starting, so it mustn't block the others.
         @backlog.postpone(id)

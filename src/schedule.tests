@@ -78,6 +78,25 @@ test "once all workers have given up, one tries each test, and a test that begin
   expect not schedule.histories.any(history => history.is_abandoned)
 }
 
+fn Schedule.start_in_vain(edit self, times: Size) {
+  for _ in 0..times {
+    expect @next_order(0) is some(:start_child(_))
+    @end_child(0)
+  }
+}
+
+test "the run stops after ten lone children in a row, and a test that begins resets the count" {
+  var schedule = schedule_of(30, 1)
+  schedule.start_in_vain(3 + 9)
+  expect schedule.next_order(0) is some(:start_child(_))
+  schedule.play(0, :crashed)
+  schedule.end_child(0)
+  schedule.start_in_vain(3 + 9)
+  expect not schedule.has_stopped()
+  schedule.start_in_vain(1)
+  expect schedule.has_stopped() and schedule.next_order(0) is none
+}
+
 test "a test whose pass is held stays with its child, and is retried if it failed after all" {
   var schedule = schedule_of(2, 2)
   expect schedule.next_order(0) == :start_child(0)
@@ -112,6 +131,7 @@ data Referee {
   children: List<FakeChild?>,
   outcomes: List<List<Outcome>>,
   false_starts: [Size; 3] = [0, 0, 0],  // In a row, by worker.
+  lone_false_starts: Size = 0,          // In a row.
   abandoned: Set<TestId> = Set(),
   bystanders: Set<TestId> = Set(),
   is_loadable: List<Bool>,  // By test. If it isn't, every child dies before beginning it.
@@ -134,7 +154,7 @@ fn Referee.is_any_waiting(self) -> Bool {
 fn Referee.obey(edit self, worker: Size) {
   match @schedule.next_order(worker) {
     some(:start_child(id)) => {
-      expect @children[worker] is none and @is_waiting(id)
+      expect @children[worker] is none and @is_waiting(id) and @lone_false_starts < 10
       expect @false_starts[worker] < 3
         or (@have_all_given_up() and @children.all(child => child is none))
       @children[worker] = FakeChild { given: [id], is_retry: not @outcomes[id].is_empty() }
@@ -153,7 +173,7 @@ fn Referee.obey(edit self, worker: Size) {
     }
     none => match @children[worker] {
       some(child) => expect child.holds_test or child.is_dismissed
-      none => if @is_any_waiting() {
+      none => if @is_any_waiting() and @lone_false_starts < 10 {
         expect @false_starts[worker] == 3 and (worker > 0 or not @have_all_given_up())
       }
     }
@@ -189,10 +209,16 @@ fn Referee.move(edit self, worker: Size, move: Move) {
     @schedule.begin(worker)
     child.has_begun = true
     @abandoned = Set()
+    @lone_false_starts = 0
     if @false_starts[worker] == 3 { @false_starts = [0, 0, 0] } else { @false_starts[worker] = 0 }
     if @false_starts.find(3) is some(idle) { @false_starts[idle] = 2 }
   } else if child.holds_test and child.given.size == 1 {
-    if @false_starts[worker] == 3 { @abandoned.add(id) } else { @false_starts[worker] += 1 }
+    if @false_starts[worker] == 3 {
+      @abandoned.add(id)
+      @lone_false_starts += 1
+    } else {
+      @false_starts[worker] += 1
+    }
   }
 
   if dies or child.is_dismissed {
@@ -240,7 +266,8 @@ test "the rules hold however three workers' children interleave, fail and die" (
   }
 
   expect referee.children.all(child => child is none)
-  expect not referee.is_any_waiting()
+  expect referee.schedule.has_stopped() == (referee.lone_false_starts == 10)
+  expect not referee.is_any_waiting() or referee.lone_false_starts == 10
   for id, history in referee.schedule.histories {
     expect history.is_abandoned == referee.abandoned.has(id)
     expect history.is_bystander == referee.bystanders.has(id)
