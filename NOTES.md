@@ -2,7 +2,7 @@
 
 ## Open questions
 - Should a `pass` that follows other text on its line count when its child's teardown fails? For now it doesn't, since that looks just like a test that logs its own pass and then crashes (rule 3). So the test is retried and no failed teardown is listed, and the run can be green if the retry's child ends well. An adapter avoids this by printing a newline before `pass`.
-- Should the runner wait for a command that can't start yet, as when its database is still coming up? For now there's no pause between tries, so an outage that outlasts one try of each remaining test leaves them all unrun.
+- Should a short list get all ten lone children? For now each remaining test gets one, so the pauses outlast an outage of 4.5 seconds with ten tests or more, but there's no pause at all with one. With fewer than ten, the run ends without saying that it stopped.
 - The spec gives no format for progress messages, so README.md defines one, and each test framework needs a small adapter. It has no "skipped", since the report has no such verdict.
 
 ## Rules that must always hold

@@ -56,7 +56,7 @@ Failed teardowns are listed after the last test, in the order in which the child
 
 ## When the command looks broken
 
-A worker gives up after three children in a row that begin no test. Once all have given up, the remaining tests are sent to *lone children*, one at a time, with no other running.
+A worker gives up after three children in a row that begin no test. Once all have given up, the remaining tests are sent to *lone children*, one at a time, with no other running. After a lone child begins no test, the next starts half a second later, so that a short outage can pass. An interrupt ends that pause at once.
 
 After ten lone children in a row begin no test, the run stops, and says so on standard error. Any test that begins resets that count. The tests that remain are unrun, or failed if they were owed a retry. The durations are saved, the report is printed, and the exit code is 1.
 
@@ -73,9 +73,9 @@ These are proved for every call that returns. Each says where its proof stops.
 - **A failed teardown is recorded** exactly when a dismissed child, in which every test passed, ends badly. It adds no attempt to any test, and all that the run returns reach the report's data. That the run returns each one that it recorded, their order and text, the tests' saved times, and that a dismissed child's input is really closed, are only tested.
 - **The bystander mark** goes to exactly the tests that hadn't begun, and that a lost child had been sent or had in its batch. It reaches the report's data unchanged. Which batch a test is in is only tested.
 - **A test that's owed a run is in exactly one place,** in line or with one child. One that has passed, used its retries or been abandoned is in none. A retry is only handed to a new child. That it waits for the old child to end, that no test follows it in the new one, and that the real children are sent what the scheduler says, are only tested.
-- **No worker is idle while a test waits,** after each round of orders, unless it has given up after three children in a row that began no test. Each test that begins brings back at least one such worker. A worker whose child has yet to exit counts as busy. Balance is only tested.
+- **No worker is idle while a test waits,** after each round of orders, unless it has given up after three children in a row that began no test, or the run has stopped. Each test that begins brings back at least one such worker. A worker whose child has yet to exit counts as busy. Balance is only tested.
 - **No test is left behind.** Unless it's interrupted, or stops after ten lone children in a row began no test, a run only ends when each test has passed, used its retries or been abandoned. A test is only abandoned when a new child was sent that very test, with no other child running, and ended without beginning it. It only stays so if no test begins afterward.
-- **A command that never begins a test gets a fixed number of tries.** The schedule orders at most three children for each worker and ten more, however long the list is. That each order starts just one real child, and the message when the run stops, are only tested.
+- **A command that never begins a test gets a fixed number of tries.** The schedule orders at most three children for each worker and ten more, however long the list is. That each order starts just one real child, the pause between lone children, and the message when the run stops, are only tested.
 - **A schedule can't go on forever.** It takes only finitely many orders, starts, results and exits. That each of those comes in time, by a timeout if need be, is only tested.
 - **Saving keeps the times of tests that didn't run.** If the new file can be read, it has those just as the old one did, and a file that can't be read isn't replaced. That the new one can be read, the new times themselves, two runs at once and failing disks are only tested.
 

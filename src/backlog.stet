@@ -65,6 +65,10 @@ pub fn Backlog.deal(expected_times: [Duration], worker_count: Size) -> Backlog {
   Backlog { expected_times, batches }
 }
 
+pub fn Backlog.is_empty(self) -> Bool {
+  @postponed.is_empty() and @batches.all(batch => batch.tests.is_empty())
+}
+
 pub fn Backlog.batch_of(self, worker: Size) -> read Deque<TestId> { @batches[worker].tests }
 
 // Takes the next test of the worker's own batch. Once that's empty, the worker helps with whichever

@@ -263,6 +263,34 @@ test "a run that stops fails a test that was owed a retry, and saves its time" {
   })
 }
 
+test "there's half a second between lone children, and no other pause" {
+  (size, pauses) = each((1, 0), (2, 1), (10, 9), (11, 9))
+  with_suite(numbered(size, "1s pass").map(name => name[..]), () => {
+    start = Clock.monotonic()
+    expect run_command("-j1 -t list broken").exit_code == 1
+    expect (Clock.monotonic() - start).round_down(500ms) == 500ms * pauses
+  })
+}
+
+test "an interrupt ends the pause at once, and no other child starts" {
+  with_suite(numbered(12, "1s pass").map(name => name[..]), () => {
+    process = start_command("-j1 -t list late99")
+    _ = tasks.sleep(300ms)
+    expect read_file("starts")?.size == 3 + 1
+    process.signal(:term)
+    expect process.wait_for_exit(100ms) == 143 and process.stdout().contains("12 unrun")
+    expect read_file("starts")?.size == 3 + 1 and not process.stderr().contains("stopped")
+  })
+}
+
+test "the pause takes nothing from the next child's timeout" {
+  with_suite(["a", "b"], () => {
+    Exec.register("scripted", Script { steps: [:sleep(9800ms)], code: 7 })
+    ran = run_command("-j1 --timeout 10s -t list scripted")
+    expect ran.stderr.count("exited with code 7") == 3 + 2
+  })
+}
+
 type ListSize = Int where 1 <= it <= 30
 type Breakage = exiting | exiting_quietly | stalling | misspeaking
 

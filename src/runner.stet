@@ -14,6 +14,9 @@ import ./schedule { Schedule, has_ten_abandoned, is_owed_a_run, max_lone_false_s
 // How long a child has between SIGTERM and SIGKILL, to clean up or to print where it's stuck.
 const grace = 2s
 
+// The wait after a lone child that began no test, so that a short outage can pass.
+const lone_child_pause = 500ms
+
 // Why the runner is stopping a child. `outcome` goes to the test that's open, if any.
 data Fault { outcome: Outcome, reason: Text, earlier_output: Text = "" }
   where outcome is :crashed | :hung
@@ -105,6 +108,7 @@ pub fn run(take schedule: Schedule, command: Command, timeout: Duration) -> Run 
     runner.give_orders()
     if not runner.schedule.has_children() { break }
     runner.await_news()
+    if runner.schedule.is_between_lone_children() { runner.pause() }
   }
 
   if runner.schedule.has_stopped() {
@@ -202,6 +206,12 @@ fn Runner.await_news(edit self) {
       @stop(worker, Fault { outcome: :hung, reason: "made no progress for {@timeout}" })
     }
   }
+}
+
+// There's no child to listen to meanwhile. An interrupt ends this at once.
+fn Runner.pause(edit self) {
+  _ = tasks.sleep(lone_child_pause)
+  @clock.tick(Clock.monotonic())  // Or the pause would count toward the next child's timeout.
 }
 
 fn Runner.stop(edit self, worker: Size, take fault: Fault) {

@@ -205,6 +205,14 @@ pub spec fn has_ten_abandoned(histories: [History]) -> Bool {
   histories.count(history => history.is_abandoned) == 10
 }
 
+// Whether a lone child has ended without beginning its test, and another is about to start.
+pub fn Schedule.is_between_lone_children(self) -> Bool {
+  @lone_false_starts > 0
+    and @child_of(last_resort) is :absent
+    and not @has_stopped()
+    and not @backlog.is_empty()
+}
+
 fn Schedule.may_start_child(self, worker: Size) -> Bool {
   not @has_given_up(worker)
     or (worker == last_resort

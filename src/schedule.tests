@@ -152,6 +152,9 @@ fn Referee.is_any_waiting(self) -> Bool {
 }
 
 fn Referee.obey(edit self, worker: Size) {
+  expect @schedule.is_between_lone_children()
+    == (0 < @lone_false_starts < 10 and @children.all(child => child is none) and @is_any_waiting())
+
   match @schedule.next_order(worker) {
     some(:start_child(id)) => {
       expect @children[worker] is none and @is_waiting(id) and @lone_false_starts < 10

@@ -26,6 +26,14 @@ awk '/^[a-z]/ { print $2 }' report | cmp - list
 sort began | cmp - expected
 [ "$(grep -c '^    "' test-durations.json)" = 100000 ]
 
+# A broken command gets a fixed number of tries, and every test is still reported.
+code=0
+"$PROGRAM" -j8 -t list sh -c 'echo >> starts; exit 1' > report 2> errors || code=$?
+[ "$code" = 1 ]
+[ "$(wc -l < starts)" = 34 ]
+tail -n 1 errors | grep -x 'testdeal: stopped, since 10 lone children in a row began no test'
+awk '/^unrun/ { print $2 }' report | cmp - list
+
 # A run of one new test keeps all of those times.
 cp test-durations.json before
 echo new | "$PROGRAM" -t - sh worker.sh > report

@@ -59,6 +59,11 @@ seq -f 'slow%g' 60 | (ulimit -n 64; "$PROGRAM" -j40 -t - sh worker.sh > report 2
 grep -q "couldn't be started" errors
 expect_line '^60 tests: 60 passed'
 
+# A command that can't start for its first second still runs every test.
+(sleep 1; touch up) &
+seq 30 | "$PROGRAM" -j2 -t - sh -c '[ -e up ] && exec sh worker.sh' > report 2> errors
+expect_line '^30 tests: 30 passed'
+
 # Two tests that wait for each other only pass if they run at once.
 printf '%s\n' meets-a meets-b | "$PROGRAM" -j2 --retries 0 --timeout 20s -t - sh worker.sh > report
 
