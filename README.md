@@ -67,10 +67,10 @@ Ten tests in a row that die before their `start` look the same as a broken comma
 These are proved for every call that returns. Each says where its proof stops.
 
 - **Every listed test is reported once.** The list reader drops, repeats and invents no name. The report's data has one entry for each of those names, with all its attempts, even if the run is interrupted. Once the run returns, the report is written to standard output once, even if saving fails. Turning that data into text or JSON, the list's order and catching signals are only tested.
-- **Verdicts match the attempts.** A test is flaky exactly when it has both a pass and an attempt that didn't pass, and nothing follows a pass. The exit code is 0 only if every test has a pass and the run returned no failed teardown, or for `--help`. The other exit codes are only tested.
+- **Verdicts match the attempts.** A test is flaky exactly when it has both a pass and an attempt that didn't pass, and nothing follows a pass. The exit code is 0 only if every test has a pass and no failed teardown was recorded, or for `--help`. The other exit codes are only tested.
 - **A test only passes if a `pass` with its name was read.** A `fail` that's read before its child begins another test or ends makes the attempt a failure. If the child ends badly, the pass counts only if it began its line. Picking the messages out of a child's output is only tested, and a test can still imitate one (see above).
 - **Losing a child costs one attempt of the test that it had begun,** and none of any other, so bystanders keep their retries. Each attempt is added to the test that made it, and none is dropped.
-- **A failed teardown is recorded** exactly when a dismissed child, in which every test passed, ends badly. It adds no attempt to any test, and all that the run returns reach the report's data. That the run returns each one that it recorded, their order and text, the tests' saved times, and that a dismissed child's input is really closed, are only tested.
+- **A failed teardown is recorded** exactly when a dismissed child, in which every test passed, ends badly. It adds no attempt to any test, and the report's data has as many as were recorded. Their order and text, the tests' saved times, and that a dismissed child's input is really closed, are only tested.
 - **The bystander mark** goes to exactly the tests that hadn't begun, and that a lost child had been sent or had in its batch. It reaches the report's data unchanged. Which batch a test is in is only tested.
 - **A test that's owed a run is in exactly one place,** in line or with one child. One that has passed, used its retries or been abandoned is in none. A retry is only handed to a new child. That it waits for the old child to end, that no test follows it in the new one, and that the real children are sent what the scheduler says, are only tested.
 - **No worker is idle while a test waits,** after each round of orders, unless it has given up after three children in a row that began no test, or the run has stopped. Each test that begins brings back at least one such worker. A worker whose child has yet to exit counts as busy. Balance is only tested.

@@ -64,7 +64,9 @@ type Runner {
       and @schedule.retries == old @schedule.retries
   }
   // Only a child's end changes the failed teardowns, so stopping for an interrupt adds none.
-  claim every method except [await_news, on_exit] { @failed_teardowns == old @failed_teardowns }
+  claim every method except [await_news, on_exit, add_failed_teardown] {
+    @failed_teardowns == old @failed_teardowns
+  }
 
 spec fn has_pass_for(messages: [Message], name: Text) -> Bool {
   any message in messages { message.kind is :passed and message.test_name == name }
@@ -90,6 +92,9 @@ pub fn run(take schedule: Schedule, command: Command, timeout: Duration) -> Run 
       or every history in result.histories { not is_owed_a_run(history, (old schedule).retries) }
   }
 
+  // No failed teardown is dropped on the way out.
+  claim result.failed_teardowns.size == Runner.add_failed_teardown.calls.size
+
   longest_name = schedule.histories.map(history => history.name.size).max()
     else return Run { histories: [] }
   now = Clock.monotonic()
@@ -105,6 +110,8 @@ pub fn run(take schedule: Schedule, command: Command, timeout: Duration) -> Run 
   }
 
   while not is_interrupted() {
+    invariant runner.failed_teardowns.size == Runner.add_failed_teardown.calls.size
+
     runner.give_orders()
     if not runner.schedule.has_children() { break }
     runner.await_news()
@@ -124,6 +131,8 @@ fn is_interrupted() -> Bool { tasks.is_canceled() }
 
 // A test that's cut short here has done nothing wrong, so no attempt is recorded for it.
 fn Runner.stop_all(edit self) {
+  claim if not old @schedule.has_children() { @schedule.histories == old @schedule.histories }
+
   @children.stop_all()
   for worker in 0..@watches.size {
     if @watches[worker].has_plain_pass() { @confirm_pass(worker) }
@@ -187,7 +196,7 @@ fn Runner.time_to_next_tick(self) -> Duration {
 }
 
 fn Runner.await_news(edit self) {
-  claim @failed_teardowns.size >= old @failed_teardowns.size
+  claim @failed_teardowns.size == old @failed_teardowns.size + Runner.add_failed_teardown.calls.size
 
   tasks.limit_waits(@time_to_next_tick(), () => @children.wait())
 
@@ -323,6 +332,8 @@ fn Runner.on_exit(edit self, worker: Size, status: exec.ExitStatus, now: Monoton
         and (@watches[worker].fault is not none or status is not :exited(0)))
     )
 
+  claim @failed_teardowns.size == old @failed_teardowns.size + Runner.add_failed_teardown.calls.size
+
   fault = @watches[worker].fault.take()
   is_clean_exit = fault is none and status is :exited(0)
   cause = fault else Fault { outcome: :crashed, reason: describe(status) }
@@ -340,11 +351,16 @@ fn Runner.on_exit(edit self, worker: Size, status: exec.ExitStatus, now: Monoton
 
     // Many frameworks exit with 1 because a test failed, which is no fault of the teardown.
     if @schedule.child_of(worker) is :leaving and not @schedule.has_failure(worker) {
-      @failed_teardowns.push(FailedTeardown { reason, output })
+      @add_failed_teardown(reason, output)
     }
   }
 
   @schedule.end_child(worker)
+}
+
+// This is a function of its own so that `run`'s claim can name it.
+fn Runner.add_failed_teardown(edit self, reason: Str, output: Str) {
+  @failed_teardowns.push(FailedTeardown { reason, output })
 }
 
 // Finishes the sentence "The child …".
