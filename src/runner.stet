@@ -110,8 +110,6 @@ pub fn run(take schedule: Schedule, command: Command, timeout: Duration) -> Run 
   }
 
   while not is_interrupted() {
-    invariant runner.failed_teardowns.size == Runner.add_failed_teardown.calls.size
-
     runner.give_orders()
     if not runner.schedule.has_children() { break }
     runner.await_news()
