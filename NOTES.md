@@ -1,8 +1,7 @@
 # Notes
 
 ## Open questions
-- Should a `pass` that follows other text on its line count when its child's teardown fails? For now it doesn't, since that looks just like a test that logs its own pass and then crashes (rule 3). So the test is retried and no failed teardown is listed, and the run can be green if the retry's child ends well. An adapter avoids this by printing a newline before `pass`.
-- Should a short list get all ten lone children? For now each remaining test gets one, so the pauses outlast an outage of 4.5 seconds with ten tests or more, but there's no pause at all with one. With fewer than ten, the run ends without saying that it stopped.
+- Should a test that's waiting for a resource be a bystander when the child that holds it crashes? For now it isn't, since waiting mustn't make one. A test that may have to wait is in no worker's batch, so it's only a bystander if the lost child had been sent its name.
 - The spec gives no format for progress messages, so README.md defines one, and each test framework needs a small adapter. It has no "skipped", since the report has no such verdict.
 
 ## Rules that must always hold
@@ -11,10 +10,13 @@
 3. A test is never called passed or flaky unless its child said that it passed.
 4. A crash or a hang costs only the test that had begun. Tests that never began go back in line without losing a retry.
 5. A retry runs alone, in a new child. No test runs in two places at once, after it has passed, or beyond its retries.
-6. No worker sits idle while a test is waiting, unless its children keep ending without beginning one.
+6. No worker sits idle while a waiting test could be sent to it, unless its children keep ending without beginning one.
 7. Saving durations never loses those of tests that this run didn't time.
 8. A run exits with 0 only if every test has a pass and no teardown failed. A failed teardown never changes a test's verdict, attempts or saved time.
 9. However long the list is, a command that never begins a test is started at most three times for each worker and ten times more, and every test is still reported once.
+10. No resource is ever held by more children than its limit, whatever fails, crashes, hangs or is retried. A child holds all of a test's resources from when it's sent the name until it begins another test or has ended.
+11. Resources never deadlock a run, or cost a test its run or a retry. Waiting for one isn't a hang or a false start, makes no bystander, and counts in no time.
+12. No two living children have the same `TESTDEAL_WORKER`.
 
 ## Other rules
 The owner has settled these:
@@ -23,6 +25,8 @@ The owner has settled these:
 - A worker that has given up doesn't come back on a timer, so it can sit out one long test.
 - Messages share the tests' output, with no secret. README.md says how a test can imitate one.
 - SIGQUIT may end the runner with no report.
+- A `pass` that follows other text on its line doesn't outlast a failed teardown. The test is retried, and no failed teardown is listed.
+- A short list gets one lone child for each test. With fewer than ten, the run ends without saying that it stopped.
 
 And the rest:
 - Names are trimmed, blank lines are skipped, and a repeated name is one test. The report keeps the list's order.
