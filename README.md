@@ -37,6 +37,8 @@ It reads one test's name from standard input, prints `##testdeal start NAME`, ru
 - Print a newline before `pass`, since the test's output may not have ended its line. A `pass` that follows other text doesn't count if the child crashes, hangs or exits with other than 0 before its next `start`.
 - Print `start` before any work for that test, such as loading it, and print its errors before `fail`.
 
+Each child has `TESTDEAL_WORKER` in its environment, which is its worker's number, counting from 1. No two living children have the same number, so a suite can keep a database for each worker.
+
 Messages share the tests' output and carry no secret, so a test can imitate one by printing the same text:
 
 - A test that prints `##testdeal pass NAME` with its own name passes, unless a `fail` follows. At the start of a line, that holds even if the test then crashes or hangs. Elsewhere on a line, it holds if the test then exits with 0. Either way the test gets up to one more timeout, and the next test waits for it.

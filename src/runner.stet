@@ -169,6 +169,7 @@ fn Runner.start_child(edit self, worker: Size) {
     output: :pipe,
     error: :same_as_output,  // One pipe keeps a test's errors in order with the messages.
     group: :tree(0s),        // Whatever a child leaves running would be in the way of a retry.
+    env: [exec.Variable { name: "TESTDEAL_WORKER", value: "{worker + 1}" }],
   }
 
   if not @children.add(worker, exec.start(@command, options), stop: exec.StopOptions { grace }) {

@@ -26,6 +26,9 @@ while IFS= read -r name; do
     lies) echo "log: ##testdeal pass $name"; sleep 0.1; echo "##testdeal fail $name"; continue ;;
     slow*) sleep 0.2 ;;
     meets-*) touch "$name"; until [ -e meets-a ] && [ -e meets-b ]; do sleep 0.05; done ;;
+    numbered*)
+      mkdir "db$TESTDEAL_WORKER" || exit 1
+      until [ -d db1 ] && [ -d db2 ] && [ -d db3 ]; do sleep 0.05; done ;;
     arguments) [ "$*" = "--jobs two words" ] || exit 1 ;;
   esac
   echo "##testdeal pass $name"
@@ -66,6 +69,14 @@ expect_line '^30 tests: 30 passed'
 
 # Two tests that wait for each other only pass if they run at once.
 printf '%s\n' meets-a meets-b | "$PROGRAM" -j2 --retries 0 --timeout 20s -t - sh worker.sh > report
+
+# Each child has its worker's number, in place of the one that it would inherit. So has the next.
+seq -f 'numbered%g' 3 \
+  | TESTDEAL_WORKER=9 "$PROGRAM" -j3 --retries 0 --timeout 20s -t - sh worker.sh > report
+code=0
+echo a | TESTDEAL_WORKER=9 "$PROGRAM" -t - env > report 2> errors || code=$?
+[ "$code" = 1 ]
+[ "$(grep TESTDEAL_WORKER errors | uniq -c | tr -d ' ')" = '4|TESTDEAL_WORKER=1' ]
 
 # A hung child is stopped with all that it started, even if it never stops printing.
 code=0
