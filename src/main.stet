@@ -3,12 +3,14 @@ import cli
 import error
 import exec
 import io
+import printf
 import sockets
 import system
 import tasks
 import unix
 import ./durations
 import ./report { Report }
+import ./resources { Needs }
 import ./results { Run }
 import ./runner
 import ./schedule { Schedule }
@@ -33,6 +35,7 @@ data Options {
   retries: Size = 1,       // how often to retry a test that fails, crashes or hangs
   timeout: Timeout = 10m,  // how long a test may take before it counts as hung
   durations: cli.File?,    // where running times are kept (default: test-durations.json)
+  resources: cli.File?,    // which tests need a database, a port or the like to themselves
   json: Bool,              // print the report as JSON
   program: cli.Setting,
   arguments: cli.Rest,
@@ -73,8 +76,20 @@ fn plan(options: Options) -> Schedule {
     fail error.other("can't read the durations: {e}")
   }
 
+  _ = read_needs(options, names) catch e { fail error.other("can't read the resources: {e}") }
+
   jobs = options.jobs else Process.cpus().size
   Schedule(past.estimate(names), min(jobs, names.size), options.retries)
+}
+
+fn read_needs(options: Options, names: [Text]) -> Needs {
+  file = options.resources else return Needs {}
+  (needs, unneeded) = resources.parse(io.reader(file.path()).read_all(), names)
+  for name in unneeded {
+    io.print_error("testdeal: no listed test needs \"{printf.replace_control_chars(name)}\"")
+  }
+
+  needs
 }
 
 // Saves the durations and prints the report, each even if the other fails. Returns the exit code.

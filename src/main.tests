@@ -829,3 +829,27 @@ test "the durations are saved even if nobody reads the report" {
     expect process.wait_for_exit(1m) == 3 and saved_names() == ["a 1s pass"]
   })
 }
+
+test "resources that can't be read are refused before any test runs" {
+  with_suite(["a 1s pass"], () => {
+    write_file("zero", `{"db": {"limit": 0, "tests": ["*"]}}`)
+    write_file("misspelled", `{"db": {"limt": 2, "tests": ["*"]}}`)
+    for (file, reason) in [
+      ("gone", `"gone": no such file`),
+      ("zero", `"db.limit": must be at least 1`),
+      ("misspelled", `"db.limt": `),
+    ] {
+      ran = run_command("--resources {file} -t list suite")
+      expect ran.exit_code == 2 and ran.stdout == "" and began() == ""
+      expect ran.stderr.starts_with("testdeal: can't read the resources: {reason}")
+    }
+  })
+}
+
+test "a resource that no listed test needs only gets a warning" {
+  with_suite(["a 1s pass"], () => {
+    write_file("needs", `{"db": {"tests": ["a*"]}, "gpu": {"tests": ["cuda*"]}}`)
+    ran = run_command("--resources needs -t list suite")
+    expect ran.exit_code == 0 and ran.stderr == "testdeal: no listed test needs \"gpu\"\n"
+  })
+}
