@@ -1,13 +1,21 @@
 // The tests that are waiting: a batch for each worker, and the rule for who gets which test next.
+import ./holdings { Holdings }
+import ./resources { Needs, Resource }
 
 // A test's position in the test list.
 pub type TestId = Size
 
 data Batch { tests: Deque<TestId> = Deque(), expected_time: Duration = 0s }
 
+// A test that may have to wait for a resource is in no batch, since there's no telling which worker
+// will be able to run it. It's in a queue with all that need the same, to be passed over together.
+data Queue { needed: List<Resource>, tests: Deque<TestId> = Deque() }
+
 pub type Backlog {
+  pub readonly needs: Needs,
   expected_times: List<Duration>,  // By test.
   batches: List<Batch>,            // By worker.
+  queues: List<Queue>,
   postponed: Deque<TestId> = Deque(),
 }
   claim every method { @batch_count() == old @batch_count() }
@@ -16,11 +24,22 @@ spec fn copies_in(batches: [Batch], id: Int) -> Int {
   batches.sum(batch => batch.tests.count(each => each == id))
 }
 
+spec fn copies_queued(queues: [Queue], id: Int) -> Int {
+  queues.sum(queue => queue.tests.count(each => each == id))
+}
+
 // How many times the test is waiting.
 pub spec fn Backlog.copies(self, id: Int) -> Int {
   claim result >= 0
 
-  copies_in(@batches, id) + @postponed.count(each => each == id)
+  copies_in(@batches, id) + copies_queued(@queues, id) + @postponed.count(each => each == id)
+}
+
+// Whether each waiting test needs a resource that the worker can't have yet.
+pub spec fn Backlog.has_nothing_for(self, worker: Size, holdings: Holdings) -> Bool {
+  every id: Int {
+    @copies(id) == 0 or not holdings.can_acquire(worker, @needs.of(id))
+  }
 }
 
 pub spec fn Backlog.batch_count(self) -> Int { @batches.size }
@@ -32,8 +51,24 @@ proof fn each_id_once(ids: [TestId], id: Int) {
   if not ids.is_empty() { each_id_once(ids[..ids.size - 1], id) }
 }
 
-// Deals the tests longest first, each to the batch with the least work so far.
-pub fn Backlog.deal(expected_times: [Duration], worker_count: Size) -> Backlog {
+// Nothing waits for a resource that every worker can hold at once.
+fn may_wait_for(needed: [Resource], worker_count: Size) -> Bool {
+  needed.any(resource => resource.limit < worker_count)
+}
+
+// Returns the position of the queue for these resources, which is added if there's none.
+fn open_queue(edit queues: List<Queue>, needed: [Resource]) -> Size {
+  if queues.find_where(queue => queue.needed == needed) is some(at) { return at }
+  queues.push(Queue { needed })
+  queues.size - 1
+}
+
+// Deals the tests longest first, each to its queue or to the batch with the least work so far.
+pub fn Backlog.deal(
+  expected_times: [Duration],
+  worker_count: Size,
+  take needs: Needs = Needs {},
+) -> Backlog {
   require worker_count > 0
   claim result.batch_count() == worker_count
   claim every other: Int {
@@ -49,10 +84,17 @@ pub fn Backlog.deal(expected_times: [Duration], worker_count: Size) -> Backlog {
     each_id_once(in_order, other)
   }
 
-  var batches = List.filled(worker_count, Batch {})
+  var batches = List.filled(worker_count, Batch {}), queues = List<Queue>()
   for at, id in longest_first {
     invariant every other: Int {
-      copies_in(batches, other) == longest_first[..at].count(each => each == other)
+      copies_in(batches, other) + copies_queued(queues, other)
+        == longest_first[..at].count(each => each == other)
+    }
+
+    if may_wait_for(needs.of(id), worker_count) {
+      queue = open_queue(edit queues, needs.of(id))
+      queues[queue].tests.push_back(id)
+      continue
     }
 
     // The size breaks ties, or every test that takes no time would land in one batch.
@@ -62,30 +104,49 @@ pub fn Backlog.deal(expected_times: [Duration], worker_count: Size) -> Backlog {
     batches[lightest].expected_time += expected_times[id]
   }
 
-  Backlog { expected_times, batches }
+  Backlog { needs, expected_times, batches, queues }
 }
 
 pub fn Backlog.is_empty(self) -> Bool {
-  @postponed.is_empty() and @batches.all(batch => batch.tests.is_empty())
+  @postponed.is_empty()
+    and @batches.all(batch => batch.tests.is_empty())
+    and @queues.all(queue => queue.tests.is_empty())
 }
 
 pub fn Backlog.batch_of(self, worker: Size) -> read Deque<TestId> { @batches[worker].tests }
 
-// Takes the next test of the worker's own batch. Once that's empty, the worker helps with whichever
-// batch has the most work left. Postponed tests come last.
-pub fn Backlog.take_for(edit self, worker: Size) -> TestId? {
+// Takes a test whose resources the worker can have: a queued one, or else the next of its own
+// batch. Once that's empty, it helps with whichever batch has the most work left. Postponed tests
+// come last.
+pub fn Backlog.take_for(edit self, worker: Size, holdings: Holdings) -> TestId? {
   claim every other: Int {
     @copies(other) == (old self).copies(other) - Int(result == other)
   }
 
-  claim if result is none {
-    every other: Int { @copies(other) == 0 }
+  claim if result is some(id) {
+    holdings.can_acquire(worker, @needs.of(id))
+  } else {
+    @has_nothing_for(worker, holdings)
   }
 
+  free_queue = @queues.find_where(
+    queue => not queue.tests.is_empty() and holdings.can_acquire(worker, queue.needed)
+  )
+
+  if free_queue is some(at) { return @queues[at].tests.pop_front() }
+
   source = if @batches[worker].tests.is_empty() { heaviest(@batches) } else { worker }
-  id = @batches[source].tests.pop_front() else return @postponed.pop_front()
+  id = @batches[source].tests.pop_front() else return @take_postponed(worker, holdings)
   @batches[source].expected_time -= @expected_times[id]
   id
+}
+
+fn Backlog.take_postponed(edit self, worker: Size, holdings: Holdings) -> TestId? {
+  for at in 0..@postponed.size {
+    if holdings.can_acquire(worker, @needs.of(@postponed[at])) { return @postponed.remove(at) }
+  }
+
+  none
 }
 
 fn heaviest(batches: [Batch]) -> Size {
@@ -98,8 +159,13 @@ pub fn Backlog.put_first(edit self, worker: Size, id: TestId) {
     @copies(other) == (old self).copies(other) + Int(other == id)
   }
 
-  @batches[worker].tests.push_front(id)
-  @batches[worker].expected_time += @expected_times[id]
+  if may_wait_for(@needs.of(id), @batches.size) {
+    queue = open_queue(edit @queues, @needs.of(id))
+    @queues[queue].tests.push_front(id)
+  } else {
+    @batches[worker].tests.push_front(id)
+    @batches[worker].expected_time += @expected_times[id]
+  }
 }
 
 pub fn Backlog.put_each_first(edit self, worker: Size, ids: [TestId]) {

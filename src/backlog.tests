@@ -1,5 +1,9 @@
 fn Backlog.layout(self) -> Text { "{@batches.map(batch => batch.tests.map(id => id))}" }
 
+fn Backlog.next_for(edit self, worker: Size) -> TestId? {
+  @take_for(worker, Holdings(@batches.size))
+}
+
 test "tests are dealt by time, and not by number" {
   expect Backlog.deal([1s, 2s, 9s, 3s, 3s], 2).layout() == "[[2], [3, 4, 1, 0]]"
 }
@@ -13,22 +17,22 @@ test "ties, tests that take no time, and spare workers" {
 test "a worker finishes its own batch, then helps the heaviest, then takes what was postponed" {
   var backlog = Backlog.deal([20s, 6s, 5s, 4s, 2s], 3)
   expect backlog.layout() == "[[0], [1, 4], [2, 3]]"
-  expect backlog.take_for(0) == 0
+  expect backlog.next_for(0) == 0
   backlog.postpone(0)
-  for id in [2, 1, 3, 4, 0] { expect backlog.take_for(0) == id }
-  expect backlog.take_for(0) is none
+  for id in [2, 1, 3, 4, 0] { expect backlog.next_for(0) == id }
+  expect backlog.next_for(0) is none
 }
 
 test "a test that's put back counts toward its batch again" {
   var backlog = Backlog.deal([5s, 4s], 3)
-  expect backlog.take_for(0) == 0
+  expect backlog.next_for(0) == 0
   backlog.put_first(0, 0)
-  expect backlog.take_for(2) == 0
+  expect backlog.next_for(2) == 0
 }
 
 test "an idle worker also takes a test that's expected to take no time" {
   var backlog = Backlog.deal([1s, 0s], 2)
-  expect backlog.take_for(0) == 0 and backlog.take_for(0) == 1
+  expect backlog.next_for(0) == 0 and backlog.next_for(0) == 1
 }
 
 type WorkerCount = Int where 1 <= it <= 5

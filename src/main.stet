@@ -76,10 +76,10 @@ fn plan(options: Options) -> Schedule {
     fail error.other("can't read the durations: {e}")
   }
 
-  _ = read_needs(options, names) catch e { fail error.other("can't read the resources: {e}") }
+  needs = read_needs(options, names) catch e { fail error.other("can't read the resources: {e}") }
 
   jobs = options.jobs else Process.cpus().size
-  Schedule(past.estimate(names), min(jobs, names.size), options.retries)
+  Schedule(past.estimate(names), min(jobs, names.size), options.retries, needs)
 }
 
 fn read_needs(options: Options, names: [Text]) -> Needs {

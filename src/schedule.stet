@@ -2,6 +2,8 @@
 // child process at a time, and a child is told of one test at a time. So the rest of its batch can
 // go to another worker at any moment, with no risk that both run the same test.
 import ./backlog { Backlog, TestId }
+import ./holdings { Holdings }
+import ./resources { Needs }
 import ./results { Attempt, History }
 
 // A false start is a child that ends without beginning any test. It costs no test a retry, so only
@@ -39,6 +41,7 @@ pub type Schedule {
   pub readonly histories: List<History>,  // By test.
   pub readonly retries: Size,
   backlog: Backlog,
+  holdings: Holdings,
   workers: List<Worker>,
   false_starts_in_a_row: List<Size>,  // By worker.
   lone_false_starts: Size = 0,        // Since a test last began.
@@ -148,7 +151,12 @@ spec fn holders(workers: [Worker], id: Int) -> Int {
     + workers.sum(worker => worker.to_retry.count(each => each == id))
 }
 
-pub fn Schedule.new(tests: [Test], worker_count: Size, retries: Size) -> Schedule {
+pub fn Schedule.new(
+  tests: [Test],
+  worker_count: Size,
+  retries: Size,
+  take needs: Needs = Needs {},
+) -> Schedule {
   require worker_count > 0
   claim result.retries == retries and result.histories.size == tests.size
   claim every id, history in result.histories {
@@ -163,7 +171,8 @@ pub fn Schedule.new(tests: [Test], worker_count: Size, retries: Size) -> Schedul
   Schedule {
     histories: tests.map(listed => History(listed.name)),
     retries,
-    backlog: Backlog.deal(tests.map(listed => listed.expected_time), worker_count),
+    backlog: Backlog.deal(tests.map(listed => listed.expected_time), worker_count, needs),
+    holdings: Holdings(worker_count),
     workers: List.filled(worker_count, Worker {}),
     false_starts_in_a_row: List.filled(worker_count, 0),
   }
@@ -223,7 +232,7 @@ fn Schedule.may_start_child(self, worker: Size) -> Bool {
 // Whether the worker has a child, or a reason to have none.
 pub spec fn Schedule.is_occupied(self, worker: Size) -> Bool {
   @workers[worker].child is not :absent
-    or every id: Int { @backlog.copies(id) == 0 }
+    or @backlog.has_nothing_for(worker, @holdings)
     or (@false_starts_in_a_row[worker] == 3
       and (worker > 0 or any count in @false_starts_in_a_row { count < 3 }))
     or has_ten_abandoned(@histories)
@@ -268,10 +277,10 @@ pub fn Schedule.next_order(edit self, worker: Size) -> Order? {
       and @child_of(worker) == :offered(id)
   }
 
-  // A worker is only left with no child if it has given up, or nothing is waiting.
+  // A worker is only left with no child if it has given up, or no waiting test could be sent to it.
   claim @child_of(worker) is not :ready | :spent
   claim if @child_of(worker) is :absent and @false_starts_in_a_row[worker] < 3 {
-    every id: Int { @backlog.copies(id) == 0 }
+    @backlog.has_nothing_for(worker, @holdings)
   }
 
   claim @is_occupied(worker)
@@ -286,13 +295,15 @@ pub fn Schedule.next_order(edit self, worker: Size) -> Order? {
   match @child_of(worker) {
     :absent => {
       if not @may_start_child(worker) { return none }
-      id = try @backlog.take_for(worker)
+      id = try @backlog.take_for(worker, @holdings)
+      @holdings.acquire(worker, @backlog.needs.of(id))
       @workers[worker].child = :starting(id)
       return :start_child(id)
     }
     :ready if not @workers[worker].to_retry.is_empty() => {}
-    :ready => if @backlog.take_for(worker) is some(id) {
+    :ready => if @backlog.take_for(worker, @holdings) is some(id) {
       if not @histories[id].has_run() {
+        @holdings.acquire(worker, @backlog.needs.of(id))
         @workers[worker].child = :offered(id)
         return :send(id)
       }
@@ -322,6 +333,7 @@ pub fn Schedule.begin(edit self, worker: Size) {
   :starting(id) | :offered(id) = @child_of(worker) else panic("a test was sent")
   is_last_resort = @has_given_up(worker)
   @workers[worker].child = :running(id)
+  @holdings.keep_only(worker, @backlog.needs.of(id))  // The last test's fixtures are down by now.
   if is_last_resort {
     // The command works after all, so the other workers and the abandoned tests come back too.
     @false_starts_in_a_row = List.filled(@workers.size, 0)
@@ -459,6 +471,7 @@ pub fn Schedule.end_child(edit self, worker: Size) {
     }
     :offered(id) => {
       @backlog.put_first(worker, id)
+      @histories[id].note_lost_child()
       mark_bystanders(edit @histories, @backlog.batch_of(worker))
     }
     :ready => mark_bystanders(edit @histories, @backlog.batch_of(worker))
@@ -475,6 +488,7 @@ pub fn Schedule.end_child(edit self, worker: Size) {
   // A retry goes to the front of the line, so that a long one doesn't hold up the end of the run.
   @backlog.put_each_first(worker, @workers[worker].to_retry)
   @workers[worker] = Worker {}
+  @holdings.release_all(worker)
 }
 
 // Whether the worker's child was sent the test, or was going to be. A child that's been dismissed,

@@ -1,3 +1,4 @@
+import ./resources { Resource }
 import ./results { Outcome }
 
 // The tests all take as long, so they're dealt in turn.
@@ -112,11 +113,49 @@ test "a test whose pass is held stays with its child, and is retried if it faile
   expect schedule.next_order(1) == :start_child(0)
 }
 
+const db = Resource { id: 0, limit: 1 }
+const socket = Resource { id: 1, limit: 1 }
+
+fn needs_of(by_test: [List<Resource>]) -> Needs {
+  Needs { by_test: Map.of_pairs(List.filled_by(by_test.size, id => (id, copy by_test[id]))) }
+}
+
+fn two_workers_for(by_test: [List<Resource>]) -> Schedule {
+  Schedule(by_test.map(_ => Test { name: "", expected_time: 1s }), 2, 1, needs_of(by_test))
+}
+
+test "a child goes straight on with what it holds, and keeps that until it has ended" {
+  var schedule = two_workers_for([[db], [db]])
+  expect schedule.next_order(0) == :start_child(0) and schedule.next_order(1) is none
+  schedule.play(0, :passed)
+  expect schedule.next_order(1) is none and schedule.next_order(0) == :send(1)
+  schedule.play(0, :failed)
+  expect schedule.next_order(0) == :dismiss and schedule.next_order(1) is none
+  schedule.end_child(0)
+  expect schedule.next_order(1) == :start_child(1)
+}
+
+test "two children that each hold half of what a test needs are dismissed" {
+  var schedule = two_workers_for([[db, socket], [db], [socket]])
+  schedule.start_in_vain(1)
+  expect schedule.next_order(0) == :start_child(1) and schedule.next_order(1) == :start_child(2)
+  for worker in 0..2 {
+    schedule.play(worker, :passed)
+    expect schedule.next_order(worker) == :dismiss
+  }
+
+  schedule.end_child(0)
+  expect schedule.next_order(0) is none
+  schedule.end_child(1)
+  expect schedule.next_order(0) == :start_child(0)
+}
+
 // What a child does at its next turn.
 type Move = go_on | seem_to_pass | fail_test | die
 
 data FakeChild {
   given: List<TestId>,
+  latest_begun: Size = 0,  // It has the resources of the tests in `given` from here on.
   holds_test: Bool = true,
   has_begun: Bool = false,
   unconfirmed: TestId? = none,
@@ -128,6 +167,7 @@ data FakeChild {
 data Referee {
   schedule: Schedule,
   retries: Size,
+  needs: List<List<Resource>>,  // By test.
   children: List<FakeChild?>,
   outcomes: List<List<Outcome>>,
   false_starts: [Size; 3] = [0, 0, 0],  // In a row, by worker.
@@ -151,6 +191,21 @@ fn Referee.is_any_waiting(self) -> Bool {
   any id in 0..@outcomes.size { @is_waiting(id) }
 }
 
+fn Referee.holds(self, slot: FakeChild?, resource: Resource) -> Bool {
+  slot is some(child) and child.given[child.latest_begun..].any(id => @needs[id].has(resource))
+}
+
+// The waiting tests that the worker could be sent without going over a limit.
+fn Referee.free_tests(self, worker: Size) -> List<TestId> {
+  others = @children[..worker] + @children[worker + 1..]
+  ids: List<TestId> = List.filled_by(@needs.size, id => id)
+  ids.filter(
+    id => @is_waiting(id) and @needs[id].all(resource => {
+      others.count(other => @holds(other, resource)) < resource.limit
+    })
+  )
+}
+
 fn Referee.obey(edit self, worker: Size) {
   expect @schedule.is_between_lone_children()
     == (0 < @lone_false_starts < 10 and @children.all(child => child is none) and @is_any_waiting())
@@ -170,15 +225,27 @@ fn Referee.obey(edit self, worker: Size) {
       child.holds_test = true
     }
     some(:dismiss) => {
+      free = @free_tests(worker)
       edit child = @children[worker] else panic("only a child is dismissed")
       expect not child.holds_test
       child.is_dismissed = true
+
+      // Only a retry, past or to come, ends a child that could be sent a test.
+      expect free.is_empty()
+        or child.is_retry
+        or (free + child.given).any(id => @outcomes[id].any(outcome => outcome is not :passed))
     }
     none => match @children[worker] {
       some(child) => expect child.holds_test or child.is_dismissed
-      none => if @is_any_waiting() and @lone_false_starts < 10 {
+      none => if not @free_tests(worker).is_empty() and @lone_false_starts < 10 {
         expect @false_starts[worker] == 3 and (worker > 0 or not @have_all_given_up())
       }
+    }
+  }
+
+  if @children[worker] is some(child) {
+    for resource in @needs[child.given[child.given.size - 1]] {
+      expect @children.count(slot => @holds(slot, resource)) <= resource.limit
     }
   }
 }
@@ -211,6 +278,7 @@ fn Referee.move(edit self, worker: Size, move: Move) {
   } else if child.holds_test and not dies {
     @schedule.begin(worker)
     child.has_begun = true
+    child.latest_begun = child.given.size - 1
     @abandoned = Set()
     @lone_false_starts = 0
     if @false_starts[worker] == 3 { @false_starts = [0, 0, 0] } else { @false_starts[worker] = 0 }
@@ -245,10 +313,26 @@ test "the rules hold however three workers' children interleave, fail and die" (
   moves: List<(Few, Move)>,
 ) {
   set_time_limit(120s)
+  check_rules(suite, suite.map(_ => List<Resource>()), retries, moves)
+}
+
+test "the rules hold with resources too, and no limit is passed" (
+  suite: List<(u8, Bool, [Bool; 4])>,  // Last comes whether the test needs each resource.
+  retries: Few,
+  moves: List<(Few, Move)>,
+) {
+  set_time_limit(120s)
+  all = [db, socket, Resource { id: 2, limit: 2 }, Resource { id: 3, limit: 3 }]
+  needs = suite.map(((_, _, is_needed)) => all.filter(resource => is_needed[resource.id]))
+  check_rules(suite.map(((ms, is_loadable, _)) => (ms, is_loadable)), needs, retries, moves)
+}
+
+fn check_rules(suite: [(u8, Bool)], needs: [List<Resource>], retries: Few, moves: [(Few, Move)]) {
   tests = suite.map(((ms, _)) => Test { name: "", expected_time: Duration.from_ms(ms) })
   var referee = Referee {
-    schedule: Schedule(tests, 3, retries),
+    schedule: Schedule(tests, 3, retries, needs_of(needs)),
     retries,
+    needs,
     children: [none, none, none],
     outcomes: tests.map(_ => List<Outcome>()),
     is_loadable: suite.map(((_, is_loadable)) => is_loadable),

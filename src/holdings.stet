@@ -1,0 +1,40 @@
+// Which resources each worker's child holds.
+import ./resources { Resource }
+
+pub type Holdings { by_worker: List<List<Resource>> }
+  // No resource is ever held by more children than its limit.
+  claim every resource: Resource {
+    @by_worker.count(held => held.has(resource)) <= resource.limit
+  }
+  claim every method { @worker_count() == old @worker_count() }
+
+pub fn Holdings.new(worker_count: Size) -> Holdings {
+  Holdings { by_worker: List.filled(worker_count, List<Resource>()) }
+}
+
+pub spec fn Holdings.worker_count(self) -> Int { @by_worker.size }
+
+pub fn Holdings.holds(self, worker: Size, resource: Resource) -> Bool {
+  @by_worker[worker].has(resource)
+}
+
+fn Holdings.holder_count(self, resource: Resource) -> Int {
+  @by_worker.count(held => held.has(resource))
+}
+
+// Limits count children, so a child can always have what it holds already.
+pub fn Holdings.can_acquire(self, worker: Size, needed: [Resource]) -> Bool {
+  needed.all(resource => @holds(worker, resource) or @holder_count(resource) < resource.limit)
+}
+
+pub fn Holdings.acquire(edit self, worker: Size, needed: [Resource]) {
+  require @can_acquire(worker, needed)
+
+  @by_worker[worker].extend(needed)
+}
+
+pub fn Holdings.keep_only(edit self, worker: Size, needed: [Resource]) {
+  @by_worker[worker].retain(resource => needed.has(resource))
+}
+
+pub fn Holdings.release_all(edit self, worker: Size) { @by_worker[worker].clear() }
