@@ -12,7 +12,7 @@ fn say(line: Str) { io.write_stdout("{line}\n") }
 // A test's name is its script. "b 2s crash pass" takes 2 seconds, crashes its child the first time,
 // and passes the second. Each attempt is logged in the file "began", with its place in its child.
 // A last word such as "then-leak" says how the child ends, if no other test follows in it.
-fn serve_tests() -> u8 {
+fn serve_tests(logs_holding: Bool) -> u8 {
   var input = io.stdin(), place = 0, latest_name = "", has_failure = false
   while input.read_line() is some(line) {
     name = line.utf8_lossy()
@@ -20,10 +20,12 @@ fn serve_tests() -> u8 {
     place += 1
     io.append_lines("began", "{words[0]}{place}\n")
     attempt = io.read_text("began").count(words[0])
+    if logs_holding { hold_for_a_while("{latest_name} {name}") }
     if words.last() == "unloadable" { return 5 }
     say("##testdeal start {name}")
     _ = tasks.sleep(1s * (words[1].trim_suffix("s").to_int() else panic("a number of seconds")))
     say("try {attempt}")
+    if logs_holding { hold_for_a_while(name) }
 
     // An act such as "lie-fail" first logs a line that looks like a pass, and goes on running.
     if words[1 + attempt].starts_with("lie-") {
@@ -55,7 +57,16 @@ fn serve_tests() -> u8 {
     if words[1 + attempt].contains("fail") { has_failure = true }
   }
 
+  if logs_holding { hold_for_a_while(latest_name) }
   tear_down(latest_name, has_failure)
+}
+
+// Logs in the file "held" when the worker begins and stops using what these tests need.
+fn hold_for_a_while(names: Str) {
+  worker = Env.get("TESTDEAL_WORKER") else panic("each child has a number")
+  io.append_lines("held", "{worker} {names}\n")
+  _ = tasks.sleep(300ms)
+  io.append_lines("held", "{worker}\n")
 }
 
 table Teardown | word: Str     | reason: Str {
@@ -96,7 +107,7 @@ fn play_program(program: Str) -> u8 {
     if (count_start() catch _ { return 99 }) <= outage { return 1 }
   }
 
-  serve_tests() catch _ { 99 }
+  serve_tests(logs_holding: program == "holding") catch _ { 99 }
 }
 
 fn with_suite(tests: [Str], scene: fn()) {
@@ -851,5 +862,49 @@ test "a resource that no listed test needs only gets a warning" {
     write_file("needs", `{"db": {"tests": ["a*"]}, "gpu": {"tests": ["cuda*"]}}`)
     ran = run_command("--resources needs -t list suite")
     expect ran.exit_code == 0 and ran.stderr == "testdeal: no listed test needs \"gpu\"\n"
+  })
+}
+
+test "waiting counts in no timeout or time, and makes no bystander" {
+  with_suite(["a+db 3s pass", "b+db 3s pass", "c+db 3s pass", "x 1s crash pass"], () => {
+    write_file("needs", `{"db": {"tests": ["*+db*"]}}`)
+    ran = run_command("-j3 --timeout 4s --resources needs -t list suite")
+    expect ran.stdout.ends_with("3 passed, 0 failed, 1 flaky, 0 unrun\n") and ran.stderr == ""
+    expect durations_saved().milliseconds.values() == [3004, 3004, 3004, 1004]
+  })
+}
+
+data SharingPlan { first: Act, second: Act, teardown: Teardown, needs_db: Bool, needs_ui: Bool }
+type SharingPlans = List<SharingPlan> where 3 <= it.size <= 5
+
+test "whatever fails, crashes or hangs, no limit is passed and no attempt is lost" (
+  plans: SharingPlans,
+) {
+  set_time_limit(120s)
+  names = List.filled_by(plans.size, at => {
+    SharingPlan { first, second, teardown, needs_db, needs_ui } = plans[at]
+    tags = "+db".repeat(Int(needs_db)) + "+ui".repeat(Int(needs_ui))
+    "t{at}{tags}: 0s {first.word} {second.word} {teardown.word}"
+  })
+
+  with_suite(names.map(name => name[..]), () => {
+    write_file("needs", `{"db": {"tests": ["*+db*"]}, "ui": {"limit": 2, "tests": ["*+ui*"]}}`)
+    ran = run_command("--json -j3 --timeout 2s --resources needs -t list holding")
+    printed = json.parse(ran.stdout)
+    for at, SharingPlan { first, second, .. } in plans {
+      attempts = printed.at("tests").item(at).at("attempts")
+      expect attempts.items().map(attempt => attempt.at("outcome").text()).join(" ")
+        == if first.outcome == "passed" { "passed" } else { "{first.outcome} {second.outcome}" }
+    }
+
+    var in_use = Map<Text, Text>()  // By worker.
+    log = read_file("held") else panic("some test began")
+    for line in log.lines() {
+      (worker, tests) = line.cut(' ')
+      expect worker is "1" | "2" | "3" and in_use.has(worker) == (tests is none)
+      if tests is some(held) { in_use[worker] = held } else { in_use.swap_remove(worker) }
+      expect in_use.count((_, held) => held.contains("+db")) <= 1
+      expect in_use.count((_, held) => held.contains("+ui")) <= 2
+    }
   })
 }
