@@ -32,6 +32,8 @@ And the rest:
 - Names are trimmed, blank lines are skipped, and a repeated name is one test. The report keeps the list's order.
 - An empty list, a damaged durations file and a missing program are refused before any test runs.
 - A test with no past time is expected to take the median of the listed tests that have one.
+- Of the tests that a worker could be sent, the most urgent goes first. That's the longest, where a test that may wait for a resource counts as long as all that wait for it, divided by its limit. A resource whose limit is at least `--jobs` keeps no test waiting, so its tests are dealt into batches as usual.
+- In the resources file, `tests` is required but may be empty. A limit has no point or exponent, so `2.0` is refused, and it fits in 63 bits.
 - A pass replaces a test's saved time. Any other attempt can only raise it.
 - A test that's owed a retry has its child dismissed. Only when that child has ended does the retry go in line, at the front of the batch.
 - A child that's been dismissed, or was started for a retry, has no batch, so losing it makes no bystanders. A bystander keeps its mark whatever its verdict.

@@ -11,11 +11,23 @@ data Batch { tests: Deque<TestId> = Deque(), expected_time: Duration = 0s }
 // will be able to run it. It's in a queue with all that need the same, to be passed over together.
 data Queue { needed: List<Resource>, tests: Deque<TestId> = Deque() }
 
+// Of two tests, the one that's greater in the first field that differs goes first.
+data Urgency {
+  // The run takes at least this much longer, for this test or for the queues of one of its
+  // resources.
+  time_ahead: Duration,
+  own_time: Duration,
+  resource_count: Size,
+}
+
+Urgency is Ordered
+
 pub type Backlog {
   pub readonly needs: Needs,
   expected_times: List<Duration>,  // By test.
   batches: List<Batch>,            // By worker.
   queues: List<Queue>,
+  queued_work: List<Duration>,  // By resource.
   postponed: Deque<TestId> = Deque(),
 }
   claim every method { @batch_count() == old @batch_count() }
@@ -63,6 +75,13 @@ fn open_queue(edit queues: List<Queue>, needed: [Resource]) -> Size {
   queues.size - 1
 }
 
+fn add_work(edit work: List<Duration>, needed: [Resource], time: Duration) {
+  for resource in needed {
+    work.grow_to(resource.id + 1, 0s)
+    work[resource.id] += time
+  }
+}
+
 // Deals the tests longest first, each to its queue or to the batch with the least work so far.
 pub fn Backlog.deal(
   expected_times: [Duration],
@@ -85,6 +104,7 @@ pub fn Backlog.deal(
   }
 
   var batches = List.filled(worker_count, Batch {}), queues = List<Queue>()
+  var queued_work = List<Duration>()
   for at, id in longest_first {
     invariant every other: Int {
       copies_in(batches, other) + copies_queued(queues, other)
@@ -94,6 +114,7 @@ pub fn Backlog.deal(
     if may_wait_for(needs.of(id), worker_count) {
       queue = open_queue(edit queues, needs.of(id))
       queues[queue].tests.push_back(id)
+      add_work(edit queued_work, needs.of(id), expected_times[id])
       continue
     }
 
@@ -104,7 +125,7 @@ pub fn Backlog.deal(
     batches[lightest].expected_time += expected_times[id]
   }
 
-  Backlog { needs, expected_times, batches, queues }
+  Backlog { needs, expected_times, batches, queues, queued_work }
 }
 
 pub fn Backlog.is_empty(self) -> Bool {
@@ -115,9 +136,8 @@ pub fn Backlog.is_empty(self) -> Bool {
 
 pub fn Backlog.batch_of(self, worker: Size) -> read Deque<TestId> { @batches[worker].tests }
 
-// Takes a test whose resources the worker can have: a queued one, or else the next of its own
-// batch. Once that's empty, it helps with whichever batch has the most work left. Postponed tests
-// come last.
+// Takes the most urgent test whose resources the worker can have, from the front of a queue or a
+// batch. Postponed tests come last.
 pub fn Backlog.take_for(edit self, worker: Size, holdings: Holdings) -> TestId? {
   claim every other: Int {
     @copies(other) == (old self).copies(other) - Int(result == other)
@@ -129,16 +149,56 @@ pub fn Backlog.take_for(edit self, worker: Size, holdings: Holdings) -> TestId? 
     @has_nothing_for(worker, holdings)
   }
 
-  free_queue = @queues.find_where(
-    queue => not queue.tests.is_empty() and holdings.can_acquire(worker, queue.needed)
-  )
+  source = @choose_batch(worker)
+  if @choose_queue(worker, holdings, rival: @batches[source].tests.first()) is some(at) {
+    id = @queues[at].tests.pop_front() else panic("the queue has a test")
+    add_work(edit @queued_work, @needs.of(id), -@expected_times[id])
+    return id
+  }
 
-  if free_queue is some(at) { return @queues[at].tests.pop_front() }
-
-  source = if @batches[worker].tests.is_empty() { heaviest(@batches) } else { worker }
   id = @batches[source].tests.pop_front() else return @take_postponed(worker, holdings)
   @batches[source].expected_time -= @expected_times[id]
   id
+}
+
+// A worker does its own batch, and then helps with whichever has the most work left. But if there
+// are queues, they may keep any worker from its batch, so the longest test goes first, whoever has
+// it.
+fn Backlog.choose_batch(self, worker: Size) -> Size {
+  usual = if @batches[worker].tests.is_empty() { heaviest(@batches) } else { worker }
+  if @queues.is_empty() { return usual }
+  longest = @batches.find_max_by(batch => @next_time(batch)) else panic("there is a worker")
+  if @next_time(@batches[longest]) > @next_time(@batches[usual]) { longest } else { usual }
+}
+
+// Whether the batch has a next test, and how long that should take.
+fn Backlog.next_time(self, batch: Batch) -> (Bool, Duration) {
+  if batch.tests.first() is some(id) { (true, @expected_times[id]) } else { (false, 0s) }
+}
+
+// Of the queues that the worker can take from, the most urgent, if that's more so than the rival.
+fn Backlog.choose_queue(self, worker: Size, holdings: Holdings, rival: TestId?) -> Size? {
+  var chosen: Size? = none, highest = rival.map(id => @urgency(id, []))
+  for at, queue in @queues {
+    urgency = @urgency(queue.tests.first() else continue, queue.needed)
+    if highest is some(other) and urgency <= other { continue }
+    if holdings.can_acquire(worker, queue.needed) {
+      chosen = at
+      highest = urgency
+    }
+  }
+
+  chosen
+}
+
+fn Backlog.urgency(self, id: TestId, needed: [Resource]) -> Urgency {
+  own_time = @expected_times[id]
+  var time_ahead = own_time
+  for resource in needed {
+    time_ahead = max(time_ahead, @queued_work[resource.id] / resource.limit)
+  }
+
+  Urgency { time_ahead, own_time, resource_count: needed.size }
 }
 
 fn Backlog.take_postponed(edit self, worker: Size, holdings: Holdings) -> TestId? {
@@ -162,6 +222,7 @@ pub fn Backlog.put_first(edit self, worker: Size, id: TestId) {
   if may_wait_for(@needs.of(id), @batches.size) {
     queue = open_queue(edit @queues, @needs.of(id))
     @queues[queue].tests.push_front(id)
+    add_work(edit @queued_work, @needs.of(id), @expected_times[id])
   } else {
     @batches[worker].tests.push_front(id)
     @batches[worker].expected_time += @expected_times[id]

@@ -908,3 +908,42 @@ test "whatever fails, crashes or hangs, no limit is passed and no attempt is los
     }
   })
 }
+
+// Runs groups of tests whose times are saved. Each has a name, a size, and the seconds for a test.
+fn time_with_resources(jobs: Size, needs: Str, groups: [(Str, Size, Size)]) -> Duration {
+  var past = durations.Durations {}, time = 0s
+  for (group, size, seconds) in groups {
+    for at in 0..size {
+      past.milliseconds["{group}{at}: {seconds}s pass"] = 1000 * seconds
+    }
+  }
+
+  with_suite(past.milliseconds.keys().map(name => name[..]), () => {
+    write_file("test-durations.json", json.encode(past))
+    write_file("needs", needs)
+    time = time_of("-j{jobs} --resources needs -t list suite")
+  })
+
+  time
+}
+
+test "tests that share a resource don't pile up at the end" {
+  needs = `{"db": {"tests": ["db*"]}}`
+  expect time_with_resources(4, needs, [("plain", 30, 2), ("db", 20, 1)]) == 20s
+}
+
+test "tests that share a resource don't make a long test start late" {
+  (jobs, long_tests) = each((2, 1), (3, 2))
+  needs = `{"ui": {"limit": 2, "tests": ["ui*"]}}`
+  expect time_with_resources(jobs, needs, [("ui", 20, 1), ("long", long_tests, 20)]) == 20s
+}
+
+test "a long test doesn't wait in the batch of a worker that's busy with a resource" {
+  needs = `{"db": {"tests": ["db*"]}}`
+  expect time_with_resources(3, needs, [("db", 12, 1), ("long", 1, 10), ("short", 14, 1)]) == 12s
+}
+
+test "three resources share two workers evenly" {
+  needs = `{"a": {"tests": ["a*"]}, "b": {"tests": ["b*"]}, "c": {"tests": ["c*"]}}`
+  expect time_with_resources(2, needs, [("a", 6, 1), ("b", 6, 1), ("c", 6, 1)]) <= 10s
+}
