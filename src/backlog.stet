@@ -13,6 +13,9 @@ data Queue { needed: List<Resource>, tests: Deque<TestId> = Deque() }
 
 // Of two tests, the one that's greater in the first field that differs goes first.
 data Urgency {
+  // This falls with each false start of a similar test. Otherwise the tests of one broken resource
+  // could be so urgent that they used up every start, and stopped the run for all the others.
+  trust: Int,
   // The run takes at least this much longer, for this test or for the queues of one of its
   // resources.
   time_ahead: Duration,
@@ -29,6 +32,7 @@ pub type Backlog {
   queues: List<Queue>,
   queued_work: List<Duration>,  // By resource.
   postponed: Deque<TestId> = Deque(),
+  false_starts: List<TestId> = [],  // Since a test last began.
 }
   claim every method { @batch_count() == old @batch_count() }
 
@@ -198,7 +202,14 @@ fn Backlog.urgency(self, id: TestId, needed: [Resource]) -> Urgency {
     time_ahead = max(time_ahead, @queued_work[resource.id] / resource.limit)
   }
 
-  Urgency { time_ahead, own_time, resource_count: needed.size }
+  trust = -@false_starts.count(other => @are_similar(@needs.of(other), needed))
+  Urgency { trust, time_ahead, own_time, resource_count: needed.size }
+}
+
+// Whether two tests with these needs may wait for the same resource, or neither for any.
+fn Backlog.are_similar(self, these: [Resource], those: [Resource]) -> Bool {
+  may_wait_for(these.filter(resource => those.has(resource)), @batches.size)
+    or not may_wait_for(these + those, @batches.size)
 }
 
 fn Backlog.take_postponed(edit self, worker: Size, holdings: Holdings) -> TestId? {
@@ -245,3 +256,7 @@ pub fn Backlog.postpone(edit self, id: TestId) {
 
   @postponed.push_back(id)
 }
+
+pub fn Backlog.note_false_start(edit self, id: TestId) { @false_starts.push(id) }
+
+pub fn Backlog.forget_false_starts(edit self) { @false_starts.clear() }

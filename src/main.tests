@@ -947,3 +947,18 @@ test "three resources share two workers evenly" {
   needs = `{"a": {"tests": ["a*"]}, "b": {"tests": ["b*"]}, "c": {"tests": ["c*"]}}`
   expect time_with_resources(2, needs, [("a", 6, 1), ("b", 6, 1), ("c", 6, 1)]) <= 10s
 }
+
+test "urgent tests that no child will begin don't stop the run before the others have had a turn" {
+  group = each("plain", "ui")
+  good = List.filled_by(4, at => "{group}{at}: 1s pass")
+  bad = List.filled_by(30, at => "db{at}: unloadable")
+  run_as_written()
+  with_suite((good + bad).map(name => name[..]), () => {
+    write_file(
+      "needs",
+      `{"db": {"tests": ["db*"]}, "ui": {"tests": ["ui*"]}, "all": {"tests": ["db*", "ui*"]}}`,
+    )
+    ran = run_command("-j2 --resources needs -t list suite")
+    expect ran.stdout.contains("4 passed, 0 failed, 0 flaky, 30 unrun")
+  })
+}

@@ -334,6 +334,7 @@ pub fn Schedule.begin(edit self, worker: Size) {
   is_last_resort = @has_given_up(worker)
   @workers[worker].child = :running(id)
   @holdings.keep_only(worker, @backlog.needs.of(id))  // The last test's fixtures are down by now.
+  @backlog.forget_false_starts()
   if is_last_resort {
     // The command works after all, so the other workers and the abandoned tests come back too.
     @false_starts_in_a_row = List.filled(@workers.size, 0)
@@ -455,6 +456,7 @@ pub fn Schedule.end_child(edit self, worker: Size) {
 
   match @child_of(worker) {
     :starting(id) => {
+      @backlog.note_false_start(id)
       if @has_given_up(worker) {
         @histories[id].abandon()
         @lone_false_starts += 1
