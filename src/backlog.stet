@@ -132,10 +132,11 @@ pub fn Backlog.deal(
   Backlog { needs, expected_times, batches, queues, queued_work }
 }
 
-pub fn Backlog.is_empty(self) -> Bool {
-  @postponed.is_empty()
-    and @batches.all(batch => batch.tests.is_empty())
-    and @queues.all(queue => queue.tests.is_empty())
+// Whether a new child could be sent any test.
+pub fn Backlog.has_free_test(self, holdings: Holdings) -> Bool {
+  @batches.any(batch => not batch.tests.is_empty())
+    or @queues.any(queue => not queue.tests.is_empty() and holdings.are_free(queue.needed))
+    or @postponed.any(id => holdings.are_free(@needs.of(id)))
 }
 
 pub fn Backlog.batch_of(self, worker: Size) -> read Deque<TestId> { @batches[worker].tests }

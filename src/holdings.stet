@@ -18,19 +18,24 @@ pub fn Holdings.holds(self, worker: Size, resource: Resource) -> Bool {
   @by_worker[worker].has(resource)
 }
 
-fn Holdings.holder_count(self, resource: Resource) -> Int {
-  @by_worker.count(held => held.has(resource))
+// Whether one more child could hold the resource.
+fn Holdings.has_room(self, resource: Resource) -> Bool {
+  @by_worker.count(held => held.has(resource)) < resource.limit
+}
+
+pub fn Holdings.are_free(self, needed: [Resource]) -> Bool {
+  needed.all(resource => @has_room(resource))
 }
 
 // Limits count children, so a child can always have what it holds already.
 pub fn Holdings.can_acquire(self, worker: Size, needed: [Resource]) -> Bool {
-  needed.all(resource => @holds(worker, resource) or @holder_count(resource) < resource.limit)
+  needed.all(resource => @holds(worker, resource) or @has_room(resource))
 }
 
 pub fn Holdings.acquire(edit self, worker: Size, needed: [Resource]) {
-  require @can_acquire(worker, needed)
+  proved require @can_acquire(worker, needed)
 
-  @by_worker[worker].extend(needed)
+  for resource in needed { @by_worker[worker].push_unique(resource) }
 }
 
 pub fn Holdings.keep_only(edit self, worker: Size, needed: [Resource]) {

@@ -144,11 +144,14 @@ fn Runner.stop_all(edit self) {
 fn Runner.name_of(self, id: TestId) -> Str { @schedule.histories[id].name }
 
 fn Runner.give_orders(edit self) {
-  // No worker sits idle while a test is waiting, unless it has given up.
+  // No worker sits idle while a waiting test could be sent to it, unless it has given up.
   claim every worker in 0..@schedule.worker_count() { @schedule.is_occupied(worker) }
 
+  // Most workers may be waiting for one resource, and it would be slow for each to look for a test.
+  has_free_test = @schedule.has_free_test()
   for worker in 0..@watches.size {
     if @watches[worker].fault is not none { continue }
+    if not has_free_test and @schedule.child_of(worker) is :absent { continue }
     order = @schedule.next_order(worker) else continue
     match order {
       :start_child(id) => {

@@ -219,7 +219,14 @@ pub fn Schedule.is_between_lone_children(self) -> Bool {
   @lone_false_starts > 0
     and @child_of(last_resort) is :absent
     and not @has_stopped()
-    and not @backlog.is_empty()
+    and @has_free_test()
+}
+
+// Whether a new child could be sent any test.
+pub fn Schedule.has_free_test(self) -> Bool {
+  claim result or every worker in 0..@worker_count() { @is_occupied(worker) }
+
+  @backlog.has_free_test(@holdings)
 }
 
 fn Schedule.may_start_child(self, worker: Size) -> Bool {

@@ -40,3 +40,10 @@ echo new | "$PROGRAM" -t - sh worker.sh > report
 grep -q '^    "new": ' test-durations.json
 tr -d , < before > expected
 grep -v '^    "new": ' test-durations.json | tr -d , | cmp - expected
+
+# 200,000 instant tests take seconds, though half need one resource and most workers wait for it.
+echo 'while read -r name; do printf "##testdeal %s $name\n" start pass; done' > instant.sh
+seq 200000 > list
+{ echo '{"db": {"tests": ["*0"'; seq -f ', "%.0f"' 2 2 200000; echo ']}}'; } > needs.json
+timeout 60 "$PROGRAM" -j64 --resources needs.json -t list sh instant.sh > report
+tail -n 1 report | grep -x '200,000 tests: 200,000 passed, 0 failed, 0 flaky, 0 unrun'
