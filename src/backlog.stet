@@ -1,5 +1,5 @@
 // The tests that are waiting: a batch for each worker, and the rule for who gets which test next.
-import ./holdings { Holdings }
+import ./holdings { Holdings, ample_resource_is_free }
 import ./resources { Needs, Resource }
 
 // A test's position in the test list.
@@ -34,7 +34,23 @@ pub type Backlog {
   postponed: Deque<TestId> = Deque(),
   false_starts: List<TestId> = [],  // Since a test last began.
 }
-  claim every method { @batch_count() == old @batch_count() }
+  claim never_wait(@batches, @needs)
+  claim are_sorted_by_needs(@queues, @needs)
+  claim every method {
+    @batch_count() == old @batch_count() and identical(@needs, old @needs)
+  }
+
+spec fn never_wait(batches: [Batch], needs: Needs) -> Bool {
+  every batch in batches {
+    every id in batch.tests { not may_wait_for(needs.of(id), batches.size) }
+  }
+}
+
+spec fn are_sorted_by_needs(queues: [Queue], needs: Needs) -> Bool {
+  every queue in queues {
+    every id in queue.tests { needs.of(id) == queue.needed }
+  }
+}
 
 spec fn copies_in(batches: [Batch], id: Int) -> Int {
   batches.sum(batch => batch.tests.count(each => each == id))
@@ -54,7 +70,7 @@ pub spec fn Backlog.copies(self, id: Int) -> Int {
 // Whether each waiting test needs a resource that the worker can't have yet.
 pub spec fn Backlog.has_nothing_for(self, worker: Size, holdings: Holdings) -> Bool {
   every id: Int {
-    @copies(id) == 0 or not holdings.can_acquire(worker, @needs.of(id))
+    @copies(id) == 0 or holdings.must_wait(worker, @needs.of(id))
   }
 }
 
@@ -74,6 +90,9 @@ fn may_wait_for(needed: [Resource], worker_count: Size) -> Bool {
 
 // Returns the position of the queue for these resources, which is added if there's none.
 fn open_queue(edit queues: List<Queue>, needed: [Resource]) -> Size {
+  claim result < queues.size and queues[result].needed == needed
+  claim every id: Int { copies_queued(queues, id) == copies_queued(old queues, id) }
+
   if queues.find_where(queue => queue.needed == needed) is some(at) { return at }
   queues.push(Queue { needed })
   queues.size - 1
@@ -93,7 +112,7 @@ pub fn Backlog.deal(
   take needs: Needs = Needs {},
 ) -> Backlog {
   require worker_count > 0
-  claim result.batch_count() == worker_count
+  claim result.batch_count() == worker_count and identical(result.needs, old needs)
   claim every other: Int {
     result.copies(other) == Int(0 <= other < expected_times.size)
   }
@@ -110,6 +129,8 @@ pub fn Backlog.deal(
   var batches = List.filled(worker_count, Batch {}), queues = List<Queue>()
   var queued_work = List<Duration>()
   for at, id in longest_first {
+    invariant batches.size == worker_count
+    invariant never_wait(batches, needs) and are_sorted_by_needs(queues, needs)
     invariant every other: Int {
       copies_in(batches, other) + copies_queued(queues, other)
         == longest_first[..at].count(each => each == other)
@@ -134,6 +155,10 @@ pub fn Backlog.deal(
 
 // Whether a new child could be sent any test.
 pub fn Backlog.has_free_test(self, holdings: Holdings) -> Bool {
+  claim result or every id: Int {
+    @copies(id) == 0 or any resource in @needs.of(id) { holdings.is_full(resource) }
+  }
+
   @batches.any(batch => not batch.tests.is_empty())
     or @queues.any(queue => not queue.tests.is_empty() and holdings.are_free(queue.needed))
     or @postponed.any(id => holdings.are_free(@needs.of(id)))
@@ -144,14 +169,23 @@ pub fn Backlog.batch_of(self, worker: Size) -> read Deque<TestId> { @batches[wor
 // Takes the most urgent test whose resources the worker can have, from the front of a queue or a
 // batch. Postponed tests come last.
 pub fn Backlog.take_for(edit self, worker: Size, holdings: Holdings) -> TestId? {
+  proved require worker < holdings.worker_count() == @batch_count()
   claim every other: Int {
     @copies(other) == (old self).copies(other) - Int(result == other)
   }
 
   claim if result is some(id) {
-    holdings.can_acquire(worker, @needs.of(id))
+    not holdings.must_wait(worker, @needs.of(id))
   } else {
     @has_nothing_for(worker, holdings)
+  }
+
+  prove every resource: Resource {
+    resource.limit < @batches.size
+      or holdings.holds(worker, resource)
+      or not holdings.is_full(resource)
+  } by {
+    ample_resource_is_free(holdings, worker, resource)
   }
 
   source = @choose_batch(worker)
@@ -170,6 +204,11 @@ pub fn Backlog.take_for(edit self, worker: Size, holdings: Holdings) -> TestId? 
 // are queues, they may keep any worker from its batch, so the longest test goes first, whoever has
 // it.
 fn Backlog.choose_batch(self, worker: Size) -> Size {
+  claim result < @batches.size
+  claim if @batches[result].tests.is_empty() {
+    every batch in @batches { batch.tests.is_empty() }
+  }
+
   usual = if @batches[worker].tests.is_empty() { heaviest(@batches) } else { worker }
   if @queues.is_empty() { return usual }
   longest = @batches.find_max_by(batch => @next_time(batch)) else panic("there is a worker")
@@ -183,8 +222,22 @@ fn Backlog.next_time(self, batch: Batch) -> (Bool, Duration) {
 
 // Of the queues that the worker can take from, the most urgent, if that's more so than the rival.
 fn Backlog.choose_queue(self, worker: Size, holdings: Holdings, rival: TestId?) -> Size? {
+  claim if result is some(at) {
+    at < @queues.size and not holdings.must_wait(worker, @queues[at].needed)
+  } else {
+    rival is not none or every queue in @queues {
+      queue.tests.is_empty() or holdings.must_wait(worker, queue.needed)
+    }
+  }
+
   var chosen: Size? = none, highest = rival.map(id => @urgency(id, []))
   for at, queue in @queues {
+    invariant chosen is not none
+      or rival is not none
+      or (highest is none and every passed in @queues[..at] {
+        passed.tests.is_empty() or holdings.must_wait(worker, passed.needed)
+      })
+
     urgency = @urgency(queue.tests.first() else continue, queue.needed)
     if highest is some(other) and urgency <= other { continue }
     if holdings.can_acquire(worker, queue.needed) {
@@ -214,6 +267,17 @@ fn Backlog.are_similar(self, these: [Resource], those: [Resource]) -> Bool {
 }
 
 fn Backlog.take_postponed(edit self, worker: Size, holdings: Holdings) -> TestId? {
+  claim identical(self, Backlog { ..old self, postponed: @postponed })
+  claim every other: Int {
+    @copies(other) == (old self).copies(other) - Int(result == other)
+  }
+
+  claim if result is some(id) {
+    not holdings.must_wait(worker, @needs.of(id))
+  } else {
+    every id in @postponed { holdings.must_wait(worker, @needs.of(id)) }
+  }
+
   for at in 0..@postponed.size {
     if holdings.can_acquire(worker, @needs.of(@postponed[at])) { return @postponed.remove(at) }
   }

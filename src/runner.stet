@@ -150,6 +150,10 @@ fn Runner.give_orders(edit self) {
   // Most workers may be waiting for one resource, and it would be slow for each to look for a test.
   has_free_test = @schedule.has_free_test()
   for worker in 0..@watches.size {
+    invariant every other in 0..@schedule.worker_count() {
+      if other < worker or not has_free_test { @schedule.is_occupied(other) }
+    }
+
     if @watches[worker].fault is not none { continue }
     if not has_free_test and @schedule.child_of(worker) is :absent { continue }
     order = @schedule.next_order(worker) else continue

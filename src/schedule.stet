@@ -2,8 +2,8 @@
 // child process at a time, and a child is told of one test at a time. So the rest of its batch can
 // go to another worker at any moment, with no risk that both run the same test.
 import ./backlog { Backlog, TestId }
-import ./holdings { Holdings }
-import ./resources { Needs }
+import ./holdings { Holdings, unheld_resource_is_free }
+import ./resources { Needs, Resource }
 import ./results { Attempt, History }
 
 // A false start is a child that ends without beginning any test. It costs no test a retry, so only
@@ -81,6 +81,20 @@ pub type Schedule {
   claim @lone_false_starts < max_lone_false_starts
     or (@lone_false_starts == max_lone_false_starts
       and every worker in @workers { worker.child is :absent })
+  claim @holdings.worker_count() == @workers.size
+  // A child holds all that its tests need, and a worker with no child holds nothing.
+  claim every at, worker in @workers {
+    every resource: Resource {
+      if @holdings.holds(at, resource) {
+        worker.child is not :absent
+      } else {
+        not is_using(worker, resource, @backlog.needs)
+      }
+    }
+  }
+  claim every method { identical(@backlog.needs, old @backlog.needs) }
+  // A test's result frees nothing, since its fixtures may still be up.
+  claim every method except [next_order, begin, end_child] { @holdings == old @holdings }
   // No test is ever added, dropped or renamed.
   claim every method {
     results.are_same_tests(@histories, old @histories)
@@ -151,6 +165,19 @@ spec fn holders(workers: [Worker], id: Int) -> Int {
     + workers.sum(worker => worker.to_retry.count(each => each == id))
 }
 
+// Whether the worker's child has been sent a test that needs the resource, and has yet to finish
+// it.
+spec fn is_using(worker: Worker, resource: Resource, needs: Needs) -> Bool {
+  (worker.child is :starting(id) | :offered(id) | :running(id) and needs.of(id).has(resource))
+    or (worker.unconfirmed is some(open) and needs.of(open).has(resource))
+}
+
+// However a schedule came about, the children whose tests need a resource are within its limit.
+pub proof fn tests_never_clash(schedule: Schedule, resource: Resource) {
+  claim schedule.workers.count(worker => is_using(worker, resource, schedule.backlog.needs))
+    <= resource.limit
+}
+
 pub fn Schedule.new(
   tests: [Test],
   worker_count: Size,
@@ -158,6 +185,7 @@ pub fn Schedule.new(
   take needs: Needs = Needs {},
 ) -> Schedule {
   require worker_count > 0
+  claim identical(result.backlog.needs, old needs)
   claim result.retries == retries and result.histories.size == tests.size
   claim every id, history in result.histories {
     history.name == tests[id].name
@@ -254,6 +282,13 @@ pub fn Schedule.has_children(self) -> Bool {
       or every history in @histories { not is_owed_a_run(history, @retries) }
   }
 
+  // There's no deadlock, since only a child can hold a resource.
+  prove every resource: Resource {
+    if @holdings.is_full(resource) { @workers.any(worker => worker.child is not :absent) }
+  } by {
+    unheld_resource_is_free(@holdings, resource)
+  }
+
   @workers.any(worker => worker.child is not :absent)
 }
 
@@ -270,6 +305,17 @@ pub fn Schedule.next_order(edit self, worker: Size) -> Order? {
   // The test that's handed out is the one that the child is then known to hold.
   claim if result is some(:start_child(id)) {
     old @child_of(worker) == :absent and @child_of(worker) == :starting(id)
+  }
+
+  // A child takes all of a test's resources as it's sent the name. No order frees any.
+  claim every each in 0..@worker_count() {
+    every resource: Resource {
+      @holdings.holds(each, resource)
+        == (old @holdings.holds(each, resource)
+          or (each == worker
+            and result is some(:start_child(id) | :send(id))
+            and @backlog.needs.of(id).has(resource)))
+    }
   }
 
   // Each child uses up one of the worker's starts, and there's no child without one.
@@ -331,6 +377,18 @@ pub fn Schedule.begin(edit self, worker: Size) {
   claim has_same_attempts(@histories, old @histories) and @retries == old @retries
   claim every id, before in old @histories { @histories[id].is_bystander == before.is_bystander }
   claim every history in @histories { not history.is_abandoned }
+
+  // The child now holds just what this test needs.
+  claim every each in 0..@worker_count() {
+    every resource: Resource {
+      @holdings.holds(each, resource)
+        == (if each == worker {
+          @child_of(worker) is :running(begun) and @backlog.needs.of(begun).has(resource)
+        } else {
+          old @holdings.holds(each, resource)
+        })
+    }
+  }
 
   // So long as tests keep beginning, workers that have given up keep being tried again.
   claim if any other in 0..@worker_count() { old @has_given_up(other) } {
@@ -439,6 +497,12 @@ pub fn Schedule.end_child(edit self, worker: Size) {
   claim @child_of(worker) is :absent
   claim every each in 0..@worker_count() {
     @has_failure(each) == (old @has_failure(each) and each != worker)
+  }
+
+  claim every each in 0..@worker_count() {
+    every resource: Resource {
+      @holdings.holds(each, resource) == (old @holdings.holds(each, resource) and each != worker)
+    }
   }
 
   // No test is abandoned for another's false start, so by Schedule's claim every other that was

@@ -1,4 +1,3 @@
-import ./resources { Resource }
 import ./results { Outcome }
 
 // The tests all take as long, so they're dealt in turn.
