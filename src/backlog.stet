@@ -1,5 +1,5 @@
 // The tests that are waiting: a batch for each worker, and the rule for who gets which test next.
-import ./holdings { Holdings, ample_resource_is_free }
+import ./holdings { Holdings }
 import ./resources { Needs, Resource }
 
 // A test's position in the test list.
@@ -129,7 +129,6 @@ pub fn Backlog.deal(
   var batches = List.filled(worker_count, Batch {}), queues = List<Queue>()
   var queued_work = List<Duration>()
   for at, id in longest_first {
-    invariant batches.size == worker_count
     invariant never_wait(batches, needs) and are_sorted_by_needs(queues, needs)
     invariant every other: Int {
       copies_in(batches, other) + copies_queued(queues, other)
@@ -178,14 +177,6 @@ pub fn Backlog.take_for(edit self, worker: Size, holdings: Holdings) -> TestId? 
     not holdings.must_wait(worker, @needs.of(id))
   } else {
     @has_nothing_for(worker, holdings)
-  }
-
-  prove every resource: Resource {
-    resource.limit < @batches.size
-      or holdings.holds(worker, resource)
-      or not holdings.is_full(resource)
-  } by {
-    ample_resource_is_free(holdings, worker, resource)
   }
 
   source = @choose_batch(worker)

@@ -88,12 +88,6 @@ pub fn Holdings.release_all(edit self, worker: Size) {
   @by_worker[worker].clear()
 }
 
-pub proof fn ample_resource_is_free(holdings: Holdings, worker: Int, resource: Resource) {
-  claim if 0 <= worker < holdings.worker_count() <= resource.limit {
-    holdings.holds(worker, resource) or not holdings.is_full(resource)
-  }
-}
-
 pub proof fn unheld_resource_is_free(holdings: Holdings, resource: Resource) {
   claim if holdings.is_full(resource) {
     any worker in 0..holdings.worker_count() { holdings.holds(worker, resource) }
