@@ -2,7 +2,7 @@
 
 ## Open questions
 - Should a test that's waiting for a resource be a bystander when the child that holds it crashes? For now it isn't, since waiting mustn't make one. A test that may have to wait is in no worker's batch, so it's only a bystander if the lost child had been sent its name.
-- Should the run still stop after ten lone children in a row when there are resources? For now it does (rule 9). Resources change the order of the tests, so if a dozen or more die before their `start`, the healthy tests that such a stop leaves unrun may not be the same ones as without `--resources`. That's the one exception to rule 11.
+- Should the run still stop after ten lone children in a row when there are resources? For now it does (rule 9). Resources change the order of the tests, so if ten or more die before their `start`, the healthy tests that such a stop leaves unrun may not be the same ones as without `--resources`. That's the one exception to rule 11.
 - The spec gives no format for progress messages, so README.md defines one, and each test framework needs a small adapter. It has no "skipped", since the report has no such verdict.
 
 ## Rules that must always hold
@@ -36,7 +36,7 @@ And the rest:
 - Of the tests that a worker could be sent, the most urgent goes first. That's the longest, where a test that may wait for a resource counts as long as all that wait for it, divided by its limit. A resource whose limit is at least `--jobs` keeps no test waiting, so its tests are dealt into batches as usual.
 - In the resources file, `tests` is required but may be empty. A limit has no point or exponent, so `2.0` is refused, and it fits in 63 bits.
 - A pass replaces a test's saved time. Any other attempt can only raise it.
-- A test that's owed a retry has its child dismissed. Only when that child has ended does the retry go in line, at the front of the batch.
+- A test that's owed a retry has its child dismissed. Only when that child has ended does the retry go in line, at the front of the batch, or of the tests that wait for the same resources.
 - A child that's been dismissed, or was started for a retry, has no batch, so losing it makes no bystanders. A bystander keeps its mark whatever its verdict.
 - The timeout also limits how long a child takes to begin a test, and to exit once its input ends. Other output doesn't extend it.
 - Each time that the runner is held up, as by Ctrl-Z or a pager, at most a second of that counts toward a timeout, or a tenth of the timeout if that's less. All of it counts in an attempt's time.

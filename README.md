@@ -24,6 +24,7 @@ The options come before the program, which gets all that follows it.
 | `--retries N` | how many more attempts a test gets | 1 |
 | `--timeout TIME` | how long a test may take before it counts as hung | `10m` |
 | `--durations FILE` | past times, as `{"milliseconds": {"NAME": 1200}}`, made if it's missing | test-durations.json |
+| `--resources FILE` | which tests need a database, a port or the like (see below) | |
 | `--json` | print the report as JSON | |
 
 It exits with 0 if every test is passed or flaky and no teardown failed, 1 if any test is failed or unrun or a teardown failed, 2 if it refused its input, and 3 if it couldn't write the report or the durations.
@@ -44,6 +45,21 @@ Messages share the tests' output and carry no secret, so a test can imitate one 
 - A test that prints `##testdeal pass NAME` with its own name passes, unless a `fail` follows. At the start of a line, that holds even if the test then crashes or hangs. Elsewhere on a line, it holds if the test then exits with 0. Either way the test gets up to one more timeout, and the next test waits for it.
 - A test that prints its own `fail` has failed.
 - Any other message is out of turn, and counts as a crash.
+
+## Tests that share a resource
+
+`--resources FILE` keeps apart the tests that can't run at once:
+
+    {"db": {"tests": ["*.test_db_*", "migrate"]},
+     "browser": {"limit": 2, "tests": ["ui/*"]}}
+
+A pattern matches a whole name. `*` stands for any run of characters, even none, and every other character for itself. A test needs each resource that has a pattern matching it. `limit`, 1 by default, is how many children may hold the resource at once. A file in any other form is refused, and a resource that no listed test needs gets a warning.
+
+- A child holds a test's resources from when it's sent the name until it begins another test or has ended, so its teardown counts too. It takes all of them or none, and a retry needs the same ones.
+- A test that can't have them yet waits, and others go past it. Waiting counts in no timeout or time.
+- A child that can be sent nothing is dismissed, and its worker starts a new one once a test is free to go.
+- A resource with much work waiting for it is served early, as a long test is.
+- A test that may have to wait, since one of its limits is below the number of workers, is in no batch. It's only a bystander if the lost child had been sent its name.
 
 ## When a child ends badly
 
@@ -75,12 +91,13 @@ These are proved for every call that returns. Each says where its proof stops.
 - **A failed teardown is recorded** exactly when a dismissed child, in which every test passed, ends badly. It adds no attempt to any test, and the report's data has as many as were recorded. Their order and text, the tests' saved times, and that a dismissed child's input is really closed, are only tested.
 - **The bystander mark** goes to exactly the tests that hadn't begun, and that a lost child had been sent or had in its batch. It reaches the report's data unchanged. Which batch a test is in is only tested.
 - **A test that's owed a run is in exactly one place,** in line or with one child. One that has passed, used its retries or been abandoned is in none. A retry is only handed to a new child. That it waits for the old child to end, that no test follows it in the new one, and that the real children are sent what the scheduler says, are only tested.
-- **No worker is idle while a test waits,** after each round of orders, unless it has given up after three children in a row that began no test, or the run has stopped. Each test that begins brings back at least one such worker. A worker whose child has yet to exit counts as busy. Balance is only tested.
-- **No test is left behind.** Unless it's interrupted, or stops after ten lone children in a row began no test, a run only ends when each test has passed, used its retries or been abandoned. A test is only abandoned when a new child was sent that very test, with no other child running, and ended without beginning it. It only stays so if no test begins afterward.
+- **No resource is held by more children than its limit.** In the schedule, a child takes all of a test's resources as it's sent the name, keeps them until it begins another test or ends, and holds no others. Reading the file, finding each test's resources, that waiting counts in no time, and the workers' numbers are only tested.
+- **No worker is idle while a waiting test could be sent to it,** after each round of orders, unless it has given up after three children in a row that began no test, or the run has stopped. Each test that begins brings back at least one such worker. A worker whose child has yet to exit counts as busy. Balance, and that a child is only dismissed for a retry or when it can be sent nothing, are only tested.
+- **No test is left behind.** Unless it's interrupted, or stops after ten lone children in a row began no test, a run only ends when each test has passed, used its retries or been abandoned. So resources can't deadlock it. A test is only abandoned when a new child was sent that very test, with no other child running, and ended without beginning it. It only stays so if no test begins afterward.
 - **A command that never begins a test gets a fixed number of tries.** The schedule orders at most three children for each worker and ten more, however long the list is. That each order starts just one real child, the pause between lone children, and the message when the run stops, are only tested.
 - **A schedule can't go on forever.** It takes only finitely many orders, starts, results and exits. That each of those comes in time, by a timeout if need be, is only tested.
 - **Saving keeps the times of tests that didn't run.** If the new file can be read, it has those just as the old one did, and a file that can't be read isn't replaced. That the new one can be read, the new times themselves, two runs at once and failing disks are only tested.
 
 Checked at run time: that the scheduler is told of events in a possible order, that a run begins with no attempts, and that a crash or a hang is never recorded as a pass.
 
-The tests use simulated children and disks, with generated suites, transcripts, signal times and suspensions, and real processes with up to 100,000 tests.
+The tests use simulated children and disks, with generated suites, transcripts, signal times and suspensions, and real processes with up to 200,000 tests.
