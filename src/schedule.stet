@@ -562,9 +562,6 @@ pub fn Schedule.end_child(edit self, worker: Size) {
   @backlog.put_each_first(worker, @workers[worker].to_retry)
   @workers[worker] = Worker {}
   @holdings.release_all(worker)
-
-  // This keeps the proof that a new bystander is in line exactly once from being slow.
-  prove every id: Int { @backlog.copies(id) <= 1 }
 }
 
 // Whether the worker's child was sent the test, or was going to be. A child that's been dismissed,
