@@ -1,8 +1,7 @@
 # Notes
 
 ## Open questions
-- Should a test that's waiting for a resource be a bystander when the child that holds it crashes? For now it isn't, since waiting mustn't make one. A test that may have to wait is in no worker's batch, so it's only a bystander if the lost child had been sent its name.
-- Should the run still stop after ten lone children in a row when there are resources? For now it does (rule 9). Resources change the order of the tests, so if ten or more die before their `start`, the healthy tests that such a stop leaves unrun may not be the same ones as without `--resources`. That's the one exception to rule 11.
+- With `--live`, should a pass be shown as soon as it's read? For now it's shown once it counts, when its child begins another test or ends, since a `fail` can replace it until then. So the entry of a child's last test waits for that child's teardown, but never for another test.
 - The spec gives no format for progress messages, so README.md defines one, and each test framework needs a small adapter. It has no "skipped", since the report has no such verdict.
 
 ## Rules that must always hold
@@ -16,8 +15,10 @@
 8. A run exits with 0 only if every test has a pass and no teardown failed. A failed teardown never changes a test's verdict, attempts or saved time.
 9. However long the list is, a command that never begins a test is started at most three times for each worker and ten times more, and every test is still reported once.
 10. No resource is ever held by more children than its limit, whatever fails, crashes, hangs or is retried. A child holds all of a test's resources from when it's sent the name until it begins another test or has ended.
-11. Resources never deadlock a run, or cost a test its run or a retry. Waiting for one isn't a hang or a false start, makes no bystander, and counts in no time.
+11. Resources never deadlock a run, or cost a test a retry, or its run unless ten lone children stop the run. Waiting for one isn't a hang or a false start, makes no bystander, and counts in no time.
 12. No two living children have the same `TESTDEAL_WORKER`.
+13. With `--live`, the entry of a test that's done never waits for the rest of the run, even when standard output is a pipe or a file.
+14. `--live` never changes which tests run, the saved times or the exit code.
 
 ## Other rules
 The owner has settled these:
@@ -28,9 +29,11 @@ The owner has settled these:
 - SIGQUIT may end the runner with no report.
 - A `pass` that follows other text on its line doesn't outlast a failed teardown. The test is retried, and no failed teardown is listed.
 - A short list gets one lone child for each test. With fewer than ten, the run ends without saying that it stopped.
+- A test that's only waiting for a resource isn't a bystander.
+- The stop after ten lone children still applies with resources. They change the order of the tests, so such a stop may leave other healthy tests unrun than it would without them.
 
 And the rest:
-- Names are trimmed, blank lines are skipped, and a repeated name is one test. The report keeps the list's order.
+- Names are trimmed, blank lines are skipped, and a repeated name is one test. Without `--live`, the report keeps the list's order.
 - An empty list, a damaged durations file and a missing program are refused before any test runs.
 - A test with no past time is expected to take the median of the listed tests that have one.
 - Of the tests that a worker could be sent, the most urgent goes first. That's the longest, where a test that may wait for a resource counts as long as all that wait for it, divided by its limit. A resource whose limit is at least `--jobs` keeps no test waiting, so its tests are dealt into batches as usual.
@@ -52,3 +55,5 @@ And the rest:
 - Once all workers have given up, each remaining test is sent to a lone child, until ten in a row have begun none. The run then says that it stopped, even if the tenth had the last test. If a lone child doesn't begin its test, that test alone is abandoned, and is unrun, or failed if it was a retry. If it does, all the workers come back, and the tests that were abandoned go behind all the others.
 - SIGINT, SIGTERM or SIGHUP stops the children, saves the durations, prints the report, and ends the runner by that signal. One that comes during the save or the report lets those finish. A second Ctrl-C ends it at once, and so does still being busy 30 seconds after a signal. An attempt that's cut short doesn't count, so its test is unrun, or failed if that was a retry. What the children print after the signal isn't shown.
 - The report keeps the last 64 KiB of an attempt's or a failed teardown's output, and none for a test that passes first time.
+- With `--live`, a test is done once it has passed or used its retries. Any other, even an abandoned one, may yet run, so its entry comes when the run is over, in the list's order.
+- With `--live`, nothing more goes to standard output once a write has failed, so the report has no gap. It says that the report is incomplete when the run is over.
