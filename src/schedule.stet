@@ -40,6 +40,8 @@ data Worker {
 pub type Schedule {
   pub readonly histories: List<History>,  // By test.
   pub readonly retries: Size,
+  // The tests that have passed or used their retries, in the order in which they did.
+  pub readonly done: List<TestId> = [],
   backlog: Backlog,
   holdings: Holdings,
   workers: List<Worker>,
@@ -485,7 +487,7 @@ pub fn Schedule.finish(edit self, worker: Size, take attempt: Attempt) {
   @workers[worker].unconfirmed = none
   if attempt.outcome is not :passed { @workers[worker].has_failure = true }
   @histories[id].add(attempt)
-  if @histories[id].is_due(@retries) { @workers[worker].to_retry.push(id) }
+  if @histories[id].is_due(@retries) { @workers[worker].to_retry.push(id) } else { @done.push(id) }
 }
 
 // The worker's child is gone. If it had a test open, `finish` that first.

@@ -169,6 +169,7 @@ data Referee {
   needs: List<List<Resource>>,  // By test.
   children: List<FakeChild?>,
   outcomes: List<List<Outcome>>,
+  done: List<TestId> = [],
   false_starts: [Size; 3] = [0, 0, 0],  // In a row, by worker.
   lone_false_starts: Size = 0,          // In a row.
   abandoned: Set<TestId> = Set(),
@@ -261,6 +262,7 @@ fn Referee.move(edit self, worker: Size, move: Move) {
 
   if child.unconfirmed.take() is some(earlier) {
     @outcomes[earlier].push(outcome)
+    if outcome is :passed or @outcomes[earlier].size > @retries { @done.push(earlier) }
     @schedule.finish(worker, Attempt { outcome, time: 1s })
   }
 
@@ -271,6 +273,7 @@ fn Referee.move(edit self, worker: Size, move: Move) {
     child.has_begun = false
   } else if child.has_begun {
     @outcomes[id].push(outcome)
+    if outcome is :passed or @outcomes[id].size > @retries { @done.push(id) }
     @schedule.finish(worker, Attempt { outcome, time: 1s })
     child.holds_test = false
     child.has_begun = false
@@ -361,4 +364,5 @@ fn check_rules(suite: [(u8, Bool)], needs: [List<Resource>], retries: Few, moves
 
   recorded = referee.schedule.histories.map(history => history.attempts.map(each => each.outcome))
   expect recorded == referee.outcomes
+  expect referee.schedule.done == referee.done
 }
