@@ -9,6 +9,7 @@ import system
 import tasks
 import unix
 import ./durations
+import ./printer
 import ./report { Report }
 import ./resources { Needs }
 import ./results { Run }
@@ -37,6 +38,7 @@ data Options {
   durations: cli.File?,    // where running times are kept (default: test-durations.json)
   resources: cli.File?,    // which tests need a database, a port or the like to themselves
   json: Bool,              // print the report as JSON
+  live: Bool,              // print each test's entry as soon as that test is done
   program: cli.Setting,
   arguments: cli.Rest,
 }
@@ -102,10 +104,15 @@ fn conclude(options: Options, run: Run) -> u8 {
   claim durations.save.calls.size == 1
   claim before durations.save(_, saved) { saved == run.histories }
 
-  // Whatever else fails, the report is printed, and just once.
-  claim io.write_stdout.calls.size == 1
+  // Whatever else fails, the report is printed, and just once. Of a live one only the ending is
+  // left, which follows the entries unless they couldn't be written.
+  claim io.write_stdout.calls.size == Int(not (options.live and printer.flush failed))
   claim before io.write_stdout(printed) {
-    printed == Report(run).to_text().bytes or printed == Report(run).to_json().bytes
+    if options.live {
+      printed == Report(run).ending().bytes and printer.flush returned _
+    } else {
+      printed == Report(run).to_text().bytes or printed == Report(run).to_json().bytes
+    }
   }
 
   var exit_code: u8 = if run.is_success() { 0 } else { exit_tests_failed }
@@ -113,12 +120,20 @@ fn conclude(options: Options, run: Run) -> u8 {
     exit_code = complain(exit_not_written, "can't save the durations: {e}")
   }
 
-  findings = Report(run)
-  io.write_stdout(if options.json { findings.to_json() } else { findings.to_text() }) catch e {
+  finish_report(options, Report(run)) catch e {
     exit_code = complain(exit_not_written, "the report is incomplete: {e}")
   }
 
   exit_code
+}
+
+fn finish_report(options: Options, findings: Report) {
+  if options.live {
+    printer.flush()
+    io.write_stdout(findings.ending())
+  } else {
+    io.write_stdout(if options.json { findings.to_json() } else { findings.to_text() })
+  }
 }
 
 fn complain(exit_code: u8, message: Str) -> u8 {
@@ -126,15 +141,19 @@ fn complain(exit_code: u8, message: Str) -> u8 {
 }
 
 fn main() -> u8 {
-  claim after runner.run(_, _, _) returned _ { conclude called }
+  claim after runner.run(_, _, _, _) returned _ { conclude called }
   claim before conclude(_, reported) {
-    any runner.run(_, _, _) returned ran { reported == ran }
+    any runner.run(_, _, _, _) returned ran { reported == ran }
   }
 
   // Apart from printing its help, it only exits with 0 when the suite is green.
   claim if result == 0 { conclude returned 0 or cli.report called }
 
   options = cli.read<Options>("testdeal") catch e { return cli.report(e) }
+  if options.live and options.json {
+    return complain(exit_bad_input, "--live can't be used with --json")
+  }
+
   var planned: Schedule? = plan(options) catch e { return complain(exit_bad_input, "{e}") }
   command = exec.any_program(options.program.setting(), options.arguments.texts())
   exec.check_exists(command) catch e {
@@ -143,9 +162,11 @@ fn main() -> u8 {
 
   // Signals stay caught until the report is out, or one that came during the save would lose it.
   (exit_code, received) = sockets.until_signal([:int, :term, :hup], shutdown_time, () => {
-    schedule = planned.take() else panic("this runs once")  // Taking it saves a copy.
-    run = runner.run(schedule, command, options.timeout)
-    tasks.uncanceled(forever, () => conclude(options, run))
+    printer.run_beside(() => {
+      schedule = planned.take() else panic("this runs once")  // Taking it saves a copy.
+      run = runner.run(schedule, command, options.timeout, options.live)
+      tasks.uncanceled(forever, () => conclude(options, run))
+    })
   })
 
   // Shells expect a program to end by the signal that it received.

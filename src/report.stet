@@ -1,9 +1,18 @@
 // The report that ends a run.
 import json { Json }
 import printf
-import ./results { Attempt, FailedTeardown, Run, Verdict }
+import ./results { Attempt, FailedTeardown, History, Run, Verdict }
 
 data Entry { name: Text, verdict: Verdict, bystander: Bool, attempts: List<Attempt> }
+
+fn Entry.new(history: History) -> Entry {
+  Entry {
+    name: history.name,
+    verdict: history.verdict(),
+    bystander: history.is_bystander,
+    attempts: history.attempts,
+  }
+}
 
 pub type Report {
   tests: List<Entry>,
@@ -25,12 +34,7 @@ pub fn Report.new(run: Run) -> Report {
   claim (result.failed_teardowns else []) == run.failed_teardowns
 
   Report {
-    tests: run.histories.map(history => Entry {
-      name: history.name,
-      verdict: history.verdict(),
-      bystander: history.is_bystander,
-      attempts: history.attempts,
-    }),
+    tests: run.histories.map(history => Entry(history)),
     failed_teardowns: if run.failed_teardowns.is_empty() { none } else { run.failed_teardowns },
   }
 }
@@ -40,6 +44,15 @@ pub fn Report.to_json(self) -> Text { "{json.encode(self)}\n" }
 pub fn Report.to_text(self) -> Text {
   var text = ""
   for entry in @tests { text.add(entry.to_text()) }
+  text + @ending()
+}
+
+// One test's part of the text.
+pub fn entry_text(history: History) -> Text { Entry(history).to_text() }
+
+// The part of the text that follows the last test.
+pub fn Report.ending(self) -> Text {
+  var text = ""
   for teardown in @failed_teardowns else [] {
     text.add("teardown failed: the child {printable(teardown.reason)}\n")
     text.add(indented(teardown.output))

@@ -7,8 +7,10 @@ import system
 import tasks
 import ./backlog { TestId }
 import ./listening { ListeningClock }
+import ./printer
 import ./progress { Message, Transcript }
-import ./results { Attempt, FailedTeardown, Outcome, Run }
+import ./report
+import ./results { Attempt, FailedTeardown, History, Outcome, Run }
 import ./schedule { Schedule, has_ten_abandoned, is_owed_a_run, max_lone_false_starts }
 
 // How long a child has between SIGTERM and SIGKILL, to clean up or to print where it's stuck.
@@ -79,7 +81,8 @@ spec fn Runner.holds_pass(self, worker: Size, id: Int) -> Bool {
 
 // Runs tests until none is left that a worker will take, or this task is canceled. A child gets
 // `timeout` to begin a test, as long again to finish it, and as long to exit once it's dismissed.
-pub fn run(take schedule: Schedule, command: Command, timeout: Duration) -> Run {
+// A live run gives each test's entry to the printer.
+pub fn run(take schedule: Schedule, command: Command, timeout: Duration, is_live: Bool) -> Run {
   require schedule.histories.all(history => not history.has_run())
 
   // Even if the run is canceled, every test comes back.
@@ -109,10 +112,12 @@ pub fn run(take schedule: Schedule, command: Command, timeout: Duration) -> Run 
     watches,
   }
 
+  var shown = 0  // How many of the tests that are done.
   while not is_interrupted() {
     runner.give_orders()
     if not runner.schedule.has_children() { break }
     runner.await_news()
+    if is_live { show_newly_done(runner.schedule, edit shown) }
     if runner.schedule.is_between_lone_children() { runner.pause() }
   }
 
@@ -121,8 +126,27 @@ pub fn run(take schedule: Schedule, command: Command, timeout: Duration) -> Run 
   }
 
   runner.stop_all()
+  if is_live {
+    show_newly_done(runner.schedule, edit shown)
+    show_unfinished(runner.schedule)
+  }
+
   Run { histories: runner.schedule.histories, failed_teardowns: runner.failed_teardowns }
 }
+
+fn show_newly_done(schedule: Schedule, edit shown: Int) {
+  for id in schedule.done[shown..] { show(schedule.histories[id]) }
+  shown = schedule.done.size
+}
+
+// Until the run is over, even a test that's been abandoned may yet run.
+fn show_unfinished(schedule: Schedule) {
+  for history in schedule.histories {
+    if history.is_due(schedule.retries) { show(history) }
+  }
+}
+
+fn show(history: History) { printer.print(report.entry_text(history)) }
 
 // This is a function of its own so that `run`'s claim can name it.
 fn is_interrupted() -> Bool { tasks.is_canceled() }

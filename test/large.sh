@@ -47,3 +47,8 @@ seq 200000 > list
 { echo '{"db": {"tests": ["*0"'; seq -f ', "%.0f"' 2 2 200000; echo ']}}'; } > needs.json
 timeout 60 "$PROGRAM" -j64 --resources needs.json -t list sh instant.sh > report
 tail -n 1 report | grep -x '200,000 tests: 200,000 passed, 0 failed, 0 flaky, 0 unrun'
+
+# So they do with --live, which shows each of them once.
+timeout 60 "$PROGRAM" -j8 --live -t list sh instant.sh | cat > report
+tail -n 1 report | grep -x '200,000 tests: 200,000 passed, 0 failed, 0 flaky, 0 unrun'
+awk '/^passed/ { print $2 }' report | sort -n | cmp - list
