@@ -7,7 +7,7 @@ import printf
 import sockets
 import system
 import tasks
-import unix
+import unix { Stderr }
 import ./durations
 import ./printer
 import ./report { Report }
@@ -94,6 +94,16 @@ fn read_needs(options: Options, names: [Text]) -> Needs {
   needs
 }
 
+fn run_suite(take schedule: Schedule, command: Command, options: Options) -> Run {
+  if not options.live {
+    return runner.run(schedule, command, options.timeout, is_live: false)
+  }
+
+  with Stderr = printer.SpooledErrors {} {
+    runner.run(schedule, command, options.timeout, is_live: true)
+  }
+}
+
 // Saves the durations and prints the report, each even if the other fails. Returns the exit code.
 fn conclude(options: Options, run: Run) -> u8 {
   spec is_green =
@@ -117,6 +127,7 @@ fn conclude(options: Options, run: Run) -> u8 {
 
   var exit_code: u8 = if run.is_success() { 0 } else { exit_tests_failed }
   durations.save(options.durations_path(), run.histories) catch e {
+    printer.catch_up()  // Or this could land inside an entry.
     exit_code = complain(exit_not_written, "can't save the durations: {e}")
   }
 
@@ -164,7 +175,7 @@ fn main() -> u8 {
   (exit_code, received) = sockets.until_signal([:int, :term, :hup], shutdown_time, () => {
     printer.run_beside(() => {
       schedule = planned.take() else panic("this runs once")  // Taking it saves a copy.
-      run = runner.run(schedule, command, options.timeout, options.live)
+      run = run_suite(schedule, command, options)
       tasks.uncanceled(forever, () => conclude(options, run))
     })
   })

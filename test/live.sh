@@ -35,6 +35,7 @@ while IFS= read -r name; do
     long*) seq -f "$name %g" 5000; result=fail ;;
     slow*) sleep 0.2 ;;
     db*) until grep -qs plain report; do sleep 0.05; done ;;
+    leaks) echo "##testdeal pass $name"; read -r _; seq 2000; exit 23 ;;
     hangs) touch hanging; sleep 40 ;;
   esac
   echo "##testdeal $result $name"
@@ -111,3 +112,14 @@ unrun   hangs
 
 4 tests: 0 passed, 3 failed, 0 flaky, 1 unrun
 END
+
+# Warnings that share its pipe don't hold up the run either, or land inside an entry.
+for sink in '2>&1 | read_after_the_save' '> report 2>&1'; do
+  eval "run_live 'long1 long2 long3 leaks' -j1 $sink"
+  {
+    long_entries
+    echo 'testdeal: after its last test, a child exited with code 23'
+    seq -f '    | %g' 2000
+    printf 'passed  leaks  (0s)\n\n4 tests: 1 passed, 3 failed, 0 flaky, 0 unrun\n'
+  } | check 1
+done
