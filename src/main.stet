@@ -110,6 +110,7 @@ fn conclude(options: Options, run: Run) -> u8 {
     run.histories.all(history => history.has_passed()) and run.failed_teardowns.is_empty()
   claim if result == 0 { is_green }
   claim if durations.save returned _ and io.write_stdout returned _ { result == Int(not is_green) }
+  claim if printer.flush failed or io.write_stdout failed { result == 3 }
 
   claim durations.save.calls.size == 1
   claim before durations.save(_, saved) { saved == run.histories }

@@ -65,6 +65,7 @@ type Runner {
     results.are_same_tests(@schedule.histories, old @schedule.histories)
       and @schedule.retries == old @schedule.retries
   }
+  claim every method { @schedule.keeps_done_tests(old @schedule) }
   // Only a child's end changes the failed teardowns, so stopping for an interrupt adds none.
   claim every method except [await_news, on_exit, add_failed_teardown] {
     @failed_teardowns == old @failed_teardowns
@@ -98,6 +99,18 @@ pub fn run(take schedule: Schedule, command: Command, timeout: Duration, is_live
   // No failed teardown is dropped on the way out.
   claim result.failed_teardowns.size == Runner.add_failed_teardown.calls.size
 
+  // A live run shows each test once, just as it is when the run is over. Any other shows none.
+  claim every id in 0..result.histories.size { show(id, _).calls.size == Int(is_live) }
+  claim every show(id, history) returned _ {
+    id < result.histories.size and history == result.histories[id]
+  }
+
+  // It never waits for the children while a test that's done has yet to be shown.
+  claim before Runner.await_news(waiting) { not is_live or has_shown_all_done(waiting.schedule) }
+  claim before Runner.pause(waiting) { not is_live or has_shown_all_done(waiting.schedule) }
+  claim before Runner.stop_all(waiting) { not is_live or has_shown_all_done(waiting.schedule) }
+
+  proof none_is_done_at_first(schedule)
   longest_name = schedule.histories.map(history => history.name.size).max()
     else return Run { histories: [] }
   now = Clock.monotonic()
@@ -114,6 +127,13 @@ pub fn run(take schedule: Schedule, command: Command, timeout: Duration, is_live
 
   var shown = 0  // How many of the tests that are done.
   while not is_interrupted() {
+    invariant shown == if is_live { runner.schedule.done.size } else { 0 }
+    invariant every id in 0..runner.schedule.histories.size {
+      show(id, _).calls.size == runner.schedule.done[..shown].count(each => each == id)
+    }
+
+    invariant has_only_shown_done(runner.schedule)
+
     runner.give_orders()
     if not runner.schedule.has_children() { break }
     runner.await_news()
@@ -134,19 +154,77 @@ pub fn run(take schedule: Schedule, command: Command, timeout: Duration, is_live
   Run { histories: runner.schedule.histories, failed_teardowns: runner.failed_teardowns }
 }
 
+proof fn none_is_done_at_first(schedule: Schedule) {
+  require schedule.histories.all(history => not history.has_run())
+  claim schedule.done.is_empty()
+
+  if schedule.done.first() is some(id) {
+    prove schedule.done.count(each => each == id) > 0
+    prove id < schedule.histories.size and not schedule.histories[id].is_due(schedule.retries)
+    prove not schedule.histories[id].has_run()
+  }
+}
+
+spec fn has_shown_all_done(schedule: Schedule) -> Bool {
+  every id, history in schedule.histories {
+    history.is_due(schedule.retries) or show(id, _).calls.size == 1
+  }
+}
+
+spec fn has_only_shown_done(schedule: Schedule) -> Bool {
+  every show(id, history) returned _ {
+    id < schedule.histories.size
+      and history == schedule.histories[id]
+      and not schedule.histories[id].is_due(schedule.retries)
+  }
+}
+
 fn show_newly_done(schedule: Schedule, edit shown: Int) {
-  for id in schedule.done[shown..] { show(schedule.histories[id]) }
-  shown = schedule.done.size
+  require 0 <= shown <= schedule.done.size
+  claim shown == schedule.done.size
+  claim every id in 0..schedule.histories.size {
+    show(id, _).calls.size + schedule.done[..old shown].count(each => each == id)
+      == Int(not schedule.histories[id].is_due(schedule.retries))
+  }
+
+  claim has_only_shown_done(schedule)
+
+  while shown < schedule.done.size {
+    invariant old shown <= shown <= schedule.done.size
+    invariant has_only_shown_done(schedule)
+    invariant every other in 0..schedule.histories.size {
+      show(other, _).calls.size + schedule.done[..old shown].count(each => each == other)
+        == schedule.done[..shown].count(each => each == other)
+    }
+
+    id = schedule.done[shown]
+    prove schedule.done.count(each => each == id) > 0
+    show(id, schedule.histories[id])
+    shown += 1
+  }
 }
 
 // Until the run is over, even a test that's been abandoned may yet run.
 fn show_unfinished(schedule: Schedule) {
-  for history in schedule.histories {
-    if history.is_due(schedule.retries) { show(history) }
+  claim every id, history in schedule.histories {
+    show(id, _).calls.size == Int(history.is_due(schedule.retries))
+  }
+
+  claim every show(id, history) returned _ {
+    id < schedule.histories.size and history == schedule.histories[id]
+  }
+
+  for id, history in schedule.histories {
+    invariant every other, each in schedule.histories {
+      show(other, _).calls.size == Int(other < id and each.is_due(schedule.retries))
+    }
+
+    if history.is_due(schedule.retries) { show(id, history) }
   }
 }
 
-fn show(history: History) { printer.print(report.entry_text(history)) }
+// The id is there so that `run`'s claims can name it.
+fn show(_id: TestId, history: History) { printer.print(report.entry_text(history)) }
 
 // This is a function of its own so that `run`'s claim can name it.
 fn is_interrupted() -> Bool { tasks.is_canceled() }

@@ -63,6 +63,11 @@ pub type Schedule {
       == Int(0 <= id < @histories.size and is_owed_a_run(@histories[id], @retries))
   }
   claim every history in @histories { history.attempts.size <= 1 + @retries }
+  claim every id: Int {
+    @done.count(each => each == id)
+      == Int(0 <= id < @histories.size and not @histories[id].is_due(@retries))
+  }
+  claim every method { @keeps_done_tests(old self) }
   // A worker that has given up only has a child as the last resort, and then no other has one. So a
   // test is never abandoned for lack of something that other children held.
   claim every worker in 0..@workers.size {
@@ -112,6 +117,16 @@ pub type Schedule {
   }
   // Every order and every event brings the end nearer, so there can't be endlessly many.
   claim every method except [next_order] { @distance_to_end() < old @distance_to_end() }
+
+// Once a test is done, neither its place in that order nor anything about it changes.
+pub spec fn Schedule.keeps_done_tests(self, earlier: Schedule) -> Bool {
+  earlier.done.size <= @done.size
+    and @done[..earlier.done.size] == earlier.done
+    and @histories.size == earlier.histories.size
+    and every id, before in earlier.histories {
+      before.is_due(earlier.retries) or @histories[id] == before
+    }
+}
 
 // Three counts that can't go below 0, compared in order: the attempts that may still be made, the
 // false starts that may come before the next, and the steps until each child uses one of those.
