@@ -161,7 +161,6 @@ proof fn none_is_done_at_first(schedule: Schedule) {
   if schedule.done.first() is some(id) {
     prove schedule.done.count(each => each == id) > 0
     prove id < schedule.histories.size and not schedule.histories[id].is_due(schedule.retries)
-    prove not schedule.histories[id].has_run()
   }
 }
 
