@@ -2,6 +2,7 @@
 
 ## Open questions
 - With `--live`, should a pass be shown as soon as it's read? For now it's shown once it counts, when its child begins another test or ends, since a `fail` can replace it until then. So the entry of a child's last test waits for that child's teardown, but never for another test.
+- May `--live` use two more file descriptors? It takes them at its first warning, so that a stalled reader of warnings can't add to the saved times. If the limit only just fits one child, as `ulimit -n 15` does, later tests are then unrun. If it can't have them, a warning waits for its reader as it does without `--live`. Those are the known exceptions to rule 14.
 - The spec gives no format for progress messages, so README.md defines one, and each test framework needs a small adapter. It has no "skipped", since the report has no such verdict.
 
 ## Rules that must always hold
@@ -18,7 +19,7 @@
 11. Resources never deadlock a run, or cost a test a retry, or its run unless ten lone children stop the run. Waiting for one isn't a hang or a false start, makes no bystander, and counts in no time.
 12. No two living children have the same `TESTDEAL_WORKER`.
 13. With `--live`, the entry of a test that's done never waits for the rest of the run, even when standard output is a pipe or a file.
-14. `--live` never changes which tests run, the saved times or the exit code.
+14. `--live` never changes which tests run, the saved times or the exit code, which is 3 as usual if the report can't be written.
 
 ## Other rules
 The owner has settled these:

@@ -26,8 +26,18 @@ The options come before the program, which gets all that follows it.
 | `--durations FILE` | past times, as `{"milliseconds": {"NAME": 1200}}`, made if it's missing | test-durations.json |
 | `--resources FILE` | which tests need a database, a port or the like (see below) | |
 | `--json` | print the report as JSON | |
+| `--live` | print each test's entry as soon as that test is done (see below) | |
 
 It exits with 0 if every test is passed or flaky and no teardown failed, 1 if any test is failed or unrun or a teardown failed, 2 if it refused its input, and 3 if it couldn't write the report or the durations.
+
+## Seeing results as they come
+
+With `--live`, the entries of the text report come in the order in which the tests are done. Failed teardowns and the summary still come last. It can't be used with `--json`.
+
+- A test is done once it has passed or used its retries. A pass counts when its child begins another test or ends, so a child's last test is shown after that child's teardown.
+- Tests that were never done, as after an interrupt, follow when the run is over, in the list's order.
+- A slow reader, such as a pager, doesn't hold up the tests or the save. What it has yet to read waits in memory. Warnings, on standard error, wait their turn with the entries, so `2>&1` splits no entry.
+- If standard output can't be written, as after `| head`, the run finishes, the durations are saved, and the exit code is 3.
 
 ## What a child does
 
@@ -84,8 +94,9 @@ Ten tests in a row that die before their `start` look the same as a broken comma
 
 These are proved for every call that returns. Each says where its proof stops.
 
-- **Every listed test is reported once.** The list reader drops, repeats and invents no name. The report's data has one entry for each of those names, with all its attempts, even if the run is interrupted. Once the run returns, the report is written to standard output once, even if saving fails. Turning that data into text or JSON, the list's order and catching signals are only tested.
-- **Verdicts match the attempts.** A test is flaky exactly when it has both a pass and an attempt that didn't pass, and nothing follows a pass. The exit code is 0 only if every test has a pass and no failed teardown was recorded, or for `--help`. The other exit codes are only tested.
+- **Every listed test is reported once.** The list reader drops, repeats and invents no name. The report's data has one entry for each of those names, with all its attempts, even if the run is interrupted. Once the run returns, the report is written to standard output once, even if saving fails. With `--live` that's just its ending, unless the entries couldn't be written. Turning that data into text or JSON, the list's order and catching signals are only tested.
+- **A live run shows each test once, and holds back none that's done.** The runner hands a test over for printing before it next waits for the children, pauses or stops them, if the test is done by then, and otherwise when the run is over. Nothing about the test changes afterward. The entries' text and order, that they're written out at once and whole, and that `--live` changes neither which tests run nor their times, are only tested.
+- **Verdicts match the attempts.** A test is flaky exactly when it has both a pass and an attempt that didn't pass, and nothing follows a pass. The exit code is 0 only if every test has a pass and no failed teardown was recorded, or for `--help`. It's 3 if writing the report is found to have failed. The other exit codes are only tested.
 - **A test only passes if a `pass` with its name was read.** A `fail` that's read before its child begins another test or ends makes the attempt a failure. If the child ends badly, the pass counts only if it began its line. Picking the messages out of a child's output is only tested, and a test can still imitate one (see above).
 - **Losing a child costs one attempt of the test that it had begun,** and none of any other, so bystanders keep their retries. Each attempt is added to the test that made it, and none is dropped.
 - **A failed teardown is recorded** exactly when a dismissed child, in which every test passed, ends badly. It adds no attempt to any test, and the report's data has as many as were recorded. Their order and text, the tests' saved times, and that a dismissed child's input is really closed, are only tested.
