@@ -92,23 +92,26 @@ Ten tests in a row that die before their `start` look the same as a broken comma
 
 ## What's proved, and what's tested
 
-These are proved for every call that returns. Each says where its proof stops.
+These are proved, unless the runner panics or is killed. Each says where its proof stops. Many are about the *schedule*, which is the runner's record of which child has which test. That the real children are started, sent names and dismissed as the schedule says is only tested.
 
-- **Every listed test is reported once.** The list reader drops, repeats and invents no name. The report's data has one entry for each of those names, with all its attempts, even if the run is interrupted. Once the run returns, the report is written to standard output once, even if saving fails. With `--live` that's just its ending, unless the entries couldn't be written. Turning that data into text or JSON, the list's order and catching signals are only tested.
-- **A live run shows each test once, and holds back none that's done.** The runner hands a test over for printing before it next waits for the children, pauses or stops them, if the test is done by then, and otherwise when the run is over. Nothing about the test changes afterward. The entries' text and order, that they're written out at once and whole, and that `--live` changes neither which tests run nor their times, are only tested.
-- **Verdicts match the attempts.** A test is flaky exactly when it has both a pass and an attempt that didn't pass, and nothing follows a pass. The exit code is 0 only if every test has a pass and no failed teardown was recorded, or for `--help`. It's 3 if writing the report is found to have failed. The other exit codes are only tested.
-- **A test only passes if a `pass` with its name was read.** A `fail` that's read before its child begins another test or ends makes the attempt a failure. If the child ends badly, the pass counts only if it began its line. Picking the messages out of a child's output is only tested, and a test can still imitate one (see above).
-- **Losing a child costs one attempt of the test that it had begun,** and none of any other, so bystanders keep their retries. Each attempt is added to the test that made it, and none is dropped.
-- **A failed teardown is recorded** exactly when a dismissed child, in which every test passed, ends badly. It adds no attempt to any test, and the report's data has as many as were recorded. Their order and text, the tests' saved times, and that a dismissed child's input is really closed, are only tested.
-- **The bystander mark** goes to exactly the tests that hadn't begun, and that a lost child had been sent or had in its batch. It reaches the report's data unchanged. Which batch a test is in is only tested.
-- **A test that's owed a run is in exactly one place,** in line or with one child. One that has passed, used its retries or been abandoned is in none. A retry is only handed to a new child. That it waits for the old child to end, that no test follows it in the new one, and that the real children are sent what the scheduler says, are only tested.
-- **No resource is held by more children than its limit.** In the schedule, a child takes all of a test's resources as it's sent the name, keeps them until it begins another test or ends, and holds no others. Reading the file, finding each test's resources, that waiting counts in no time, and the workers' numbers are only tested.
-- **No worker is idle while a waiting test could be sent to it,** after each round of orders, unless it has given up after three children in a row that began no test, or the run has stopped. Each test that begins brings back at least one such worker. A worker whose child has yet to exit counts as busy. Balance, and that a child is only dismissed for a retry or when it can be sent nothing, are only tested.
-- **No test is left behind.** Unless it's interrupted, or stops after ten lone children in a row began no test, a run only ends when each test has passed, used its retries or been abandoned. So resources can't deadlock it. A test is only abandoned when a new child was sent that very test, with no other child running, and ended without beginning it. It only stays so if no test begins afterward.
-- **A command that never begins a test gets a fixed number of tries.** The schedule orders at most three children for each worker and ten more, however long the list is. That each order starts just one real child, the pause between lone children, and the message when the run stops, are only tested.
-- **A schedule can't go on forever.** It takes only finitely many orders, starts, results and exits. That each of those comes in time, by a timeout if need be, is only tested.
+A child is *dismissed* when its input is closed, and *lost* if it ends before that. A test is *abandoned* when a lone child was sent it and ended without beginning it.
+
+- **Every listed test is reported once.** Reading the list drops, repeats and invents no name. The report's data has one entry for each name, with all its attempts, even if the run is interrupted. Without `--live`, the report is then written once, even if saving fails. Turning that data into text or JSON, the list's order and catching signals are only tested.
+- **A live run shows each test once, as soon as it's done.** Just the choice of when to show it is proved. Each test is handed over for printing once: before the runner next waits if it's done, and otherwise when the run is over. Nothing about it changes afterward. But a test that has printed `pass` isn't done until its child prints another `start` or ends, which can take as long as the timeout. The rest is only tested: that `--live` turns this on, that each entry is really written, once, whole, in order and without delay, and that `--live` changes neither which tests run nor their times. NOTES.md has the exceptions to that last rule.
+- **Verdicts match the attempts.** A test is flaky exactly when it has both a pass and an attempt that didn't pass, and nothing follows a pass.
+- **A run only exits with 0 if every test has a pass,** no failed teardown was recorded, and no write of the report was found to have failed. Which other code it exits with is only tested.
+- **A test only passes if a `pass` with its name was read.** A `fail` overrules that pass until the child begins another test, ends, or is being stopped for a hang, a message out of turn or an interrupt. If the child crashes or hangs in that time, the pass counts only if it began its line. Picking the messages out of a child's output, and which passes an interrupt keeps, are only tested. A test can still imitate a message (see above).
+- **A crash or a hang costs one attempt of the test that had begun,** and none of any other, so bystanders keep their retries. Each attempt is added to the test that made it, and none is dropped.
+- **A failed teardown is recorded** exactly when a dismissed child, in which every test passed, ends badly. So a crash between two tests isn't one, and the run can still exit with 0. A failed teardown adds no attempt to any test, and the report's data has as many as were recorded. Their order and text, and the tests' saved times, are only tested.
+- **The bystander mark** goes to exactly the tests that hadn't begun, and that a lost child had been sent or had in its batch. A child that was started for a retry has no batch. The mark reaches the report's data unchanged. Which batch a test is in is only tested.
+- **A test that's owed a run is in exactly one place,** in line or with one child. One that has passed, used its retries or been abandoned is in none. A retry is only handed to a new child. That it waits for the old child to end, and that no test follows it in the new one, are only tested.
+- **No resource is held by more children than its limit.** A child takes all of a test's resources as it's sent the name, keeps them until it begins another test or ends, and holds no others. Reading the file, finding each test's resources, that waiting counts in no time, and the workers' numbers are only tested.
+- **No worker is left idle while a waiting test could be sent to it,** unless it has given up after three children in a row that began no test, or the run has stopped. Each test that begins brings back at least one such worker. A worker whose child has yet to exit counts as busy. Balance, and that a child is only dismissed for a retry or when it can be sent nothing, are only tested.
+- **No test is left behind.** Unless it's interrupted, or stops after ten lone children in a row began no test, a run only ends when each test has passed, used its retries or been abandoned. So resources can't deadlock it. An abandoned test goes back in line if any test begins afterward.
+- **A command that never begins a test gets a fixed number of tries:** at most three children for each worker and ten more, however long the list is. The pause between lone children, and the message when the run stops, are only tested.
+- **A run takes only so many steps.** It can't start children, send names or record results forever. That each step comes in time, by a timeout if need be, is only tested.
 - **Saving keeps the times of tests that didn't run.** If the new file can be read, it has those just as the old one did, and a file that can't be read isn't replaced. That the new one can be read, the new times themselves, two runs at once and failing disks are only tested.
 
-Checked at run time: that the scheduler is told of events in a possible order, that a run begins with no attempts, and that a crash or a hang is never recorded as a pass.
+Checked at run time: that the schedule is told of events in a possible order, that a run begins with no attempts, and that a crash or a hang is never recorded as a pass.
 
 The tests use simulated children and disks, with generated suites, transcripts, signal times and suspensions, and real processes with up to 200,000 tests.
