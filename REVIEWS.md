@@ -40,3 +40,47 @@ README.md or NOTES.md allows each of these, or is silent. Each was seen, and cou
 - 200,000 instant tests with `--live`: 2.3 s at `-j8` (1.9 s without), and under 8 s at `-j1`, at `-j256` or with one resource. With 2,000 of them crashing, 12 s.
 - A durations file that's empty, cut short, another program's, linked, replaced during the run, or saved by 20 runs at once.
 - Names that repeat, look like messages, hold control characters or are 200 KB long. A broken command, and testdeal run inside one of its own tests.
+
+## 2027-01-07, at 78fedee, where the last review didn't look
+
+One small bug. The code hasn't changed since the last review, so its bug and its questions still stand.
+
+### Bug: an interrupt that also reaches the children can call healthy tests failed
+
+A service manager or a CI runner may cancel a job by sending SIGTERM to all of its processes. Here the runner gets it first. w.sh is:
+
+    while read -r n; do
+      echo $$ >> pids
+      echo "##testdeal start $n"; sleep 3; echo "##testdeal pass $n"
+    done
+
+    rm -f pids; seq 8 > list
+    tmp/main -j8 -t list sh w.sh & sleep 0.3; kill $! $(cat pids); wait
+
+- **Right answer:** 8 unrun. NOTES.md says of an interrupt: "An attempt that's cut short doesn't count, so its test is unrun".
+- **What it did,** in 2 runs of 20: one to three tests were `failed`, with `attempt 1 crashed after …: the child was killed by signal 15`. With the signal sent to the runner and then to all its descendants, that happened in 8 runs of 20.
+- To see it every time, send the runner SIGSTOP before the `kill`, and SIGCONT 0.1 s after it. All 8 tests were `failed`, in 10 runs of 10.
+- It didn't happen when the children got the signal a millisecond or more later, or when it went to the runner's process group, as Ctrl-C does. The runner still ends by the signal, so the run isn't green.
+
+### For the owner to decide
+
+README.md or NOTES.md allows each of these, or is silent. Each was seen, and could hurt a user.
+
+1. **Should broken tests that are scattered through the list stop the run?** Of 400 tests, every tenth dies before its `start`, and test n otherwise takes n ms. At `-j2`, the first run passed all 360 healthy tests. The next run, with nothing changed, left 181 of them unrun, and so did the one after, in two tries of three. A test that never begins gets no saved time, so all 40 are expected to take the median, and become "ten in a row". With those times written into the durations file, it happened every time at `-j1` and `-j2`. It wasn't seen at `-j4` or `-j8`.
+2. **Should one test that hangs before its `start` be tried three times for each worker?** With 100 tests, `-j16 --retries 0 --timeout 2s`, it was tried 49 times, one after another, and the run took 98 s. At the default timeout that's over eight hours. It's then reported as `unrun` and a bystander. Beside 500 tests that queued for a resource, one that died before its `start` was tried 525 times at `-j8`.
+3. **Should a child's output filter be killed before it has passed on what it holds?** A bash worker begins with `exec > >(tee -a log) 2>&1`. Test `b` prints its `start` and a last line, and crashes at once, the first time only. With `--retries 0`, in 23 runs of 100 both lines were lost, `b` was run again and called `passed`, and the exit code was 0. A crash that came 50 ms after the `start` was always reported rightly.
+4. **Should a second `-t` or `--resources` silently replace the first?** `-t one -t two` ran only the tests in `two`, and exited with 0. With a second resources file, tests that the first kept apart ran at once, and failed.
+5. **Should a test be able to use the terminal?** When the runner has one, a test that runs `stty sane < /dev/tty` or `bash -ic true` is `failed`, with "the child tried to use the terminal". Standard error also gets advice that's meant for the programmer: "use group: :inherit". README.md doesn't mention this.
+6. **Should one false start send the longest test to the end?** With one test of 4 s and 120 of 0.1 s, all with saved times, `-j4` took 4.1 s. When worker 1's first child failed to start, it took 7.1 s.
+7. **Should a traced worker run?** `sh -x example/worker.sh` leaves every test unrun, since the trace of its `printf` is read as a message out of turn.
+8. **Should the output that's kept have an overall limit?** 5,000 tests that each failed twice with 64 KiB of output took 2.6 GB of memory, about four times the size of the report.
+
+### What else was tried, with nothing wrong
+
+- 600 random suites with real children, of which 348 were ended by a signal to the runner. Their verdicts, attempts, output and saved times were checked against the children's own log.
+- Balance, on 300 random suites with known times, with and without overlapping resources. The median run took 2% longer than a lower bound, and the worst 15%. Saved times were within 8 ms.
+- Children that stop themselves, close their output, signal their own group, ignore SIGTERM or leave daemons. No process was left after a hang, an interrupt or a SIGKILL of the runner.
+- A runner under `nohup`, with SIGCHLD ignored or blocked, with non-blocking streams, and with standard error closed by its reader or full.
+- Arguments and variables that aren't UTF-8, arguments that look like options, and names with NUL, a carriage return or Unicode spaces.
+- The largest numbers in the options and the durations, files given as `<(…)` or through dangling links, repeated keys in JSON, and a pattern with many stars.
+- 1,000,000 instant tests (9 s), `-j1000`, a line of 1 GB, 10,000 retries of one test (28 s), and 20,000 tests that all crash (48 s). 200,000 tests took 6 s with one broken worker, and at most 32 s with 1% dying before their `start`.
