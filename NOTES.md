@@ -20,6 +20,7 @@
 12. No two living children have the same `TESTDEAL_WORKER`.
 13. With `--live`, the entry of a test that's done never waits for the rest of the run, even when standard output is a pipe or a file.
 14. `--live` never changes which tests run, the saved times or the exit code, which is 3 as usual if the report can't be written.
+15. A crash counts even if its `start` arrives late, within half a second of the child's end.
 
 ## Other rules
 The owner has settled these:
@@ -44,7 +45,8 @@ And the rest:
 - A child that's been dismissed, or was started for a retry, has no batch, so losing it makes no bystanders. A bystander keeps its mark whatever its verdict.
 - The timeout also limits how long a child takes to begin a test, and to exit once its input ends. Other output doesn't extend it.
 - Each time that the runner is held up, as by Ctrl-Z or a pager, at most a second of that counts toward a timeout, or a tenth of the timeout if that's less. All of it counts in an attempt's time.
-- A child is stopped by SIGTERM, and SIGKILL 2 seconds later. A result that it prints meanwhile doesn't count. When a child ends, all that it started is killed.
+- A child is stopped by SIGTERM, and SIGKILL 2 seconds later. A result that it prints meanwhile doesn't count.
+- A child that ends by itself only counts as ended once all that it started has finished, or been killed after half a second. Until then it keeps its worker and its resources, and an interrupt still cuts it short. That wait is never a hang. It only counts in a crashed attempt's time if nothing had to be killed.
 - A message that's out of turn, or names another test, counts as a crash. So does exiting with 0 during a test.
 - A message may follow other text on its line, and may come on standard output or standard error. If a line seems to hold several, the last one counts, unless it's part of the name of the child's test.
 - A pass counts once the child begins its next test or ends. Until then, another `pass` or a `fail` for that test replaces it. A `fail` is final.

@@ -73,6 +73,8 @@ A pattern matches a whole name. `*` stands for any run of characters, even none,
 
 ## When a child ends badly
 
+However a child ends by itself, what it started has up to **half a second** to finish, and is then killed. Messages and output that arrive meanwhile count as the child's, so a filter such as `exec > >(tee -a log) 2>&1` can pass on what it holds. That wait alone never counts as a hang or fails a teardown, and a child that leaves nothing running causes none.
+
 A *failed teardown* is a child that passed every test that it began and then, after its input was closed, exits with other than 0, crashes or hangs. It fails the run, but no test is blamed or retried for it. It isn't one if a test failed in that child, or if an interrupt stopped it.
 
 Failed teardowns are listed after the last test, in the order in which the children ended, each with the output since its child's last result. The summary counts them. In JSON they follow `tests`, as `"failed_teardowns":[{"reason":"exited with code 23","output":"…"}]`, which is left out if there are none.

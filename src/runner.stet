@@ -1,10 +1,11 @@
 // Carries out a schedule with real children. One loop owns them all, and waits for all at once.
 import children { Children }
-import exec
+import exec { Exec }
 import io
 import printf
 import system
 import tasks
+import unix { Machine }
 import ./backlog { TestId }
 import ./listening { ListeningClock }
 import ./printer
@@ -15,6 +16,10 @@ import ./schedule { Schedule, has_ten_abandoned, is_owed_a_run, max_lone_false_s
 
 // How long a child has between SIGTERM and SIGKILL, to clean up or to print where it's stuck.
 const grace = 2s
+
+// How long a child's leftovers, the processes that it started and left running, have to finish once
+// it has ended by itself. One may be a filter, such as tee, that still holds its last messages.
+const leftover_wait = 500ms
 
 // The wait after a lone child that began no test, so that a short outage can pass.
 const lone_child_pause = 500ms
@@ -34,6 +39,7 @@ data Watch {
   began: MonotonicTime,  // When it began its latest test.
   pass: HeldPass? = none,
   fault: Fault? = none,
+  has_exited: Bool = false,  // When its time ran out, only its leftovers were running.
 }
 
 type Runner {
@@ -275,14 +281,16 @@ fn Runner.start_child(edit self, worker: Size) {
   options = exec.Start {
     input: :pipe,
     output: :pipe,
-    error: :same_as_output,  // One pipe keeps a test's errors in order with the messages.
-    group: :tree(0s),        // Whatever a child leaves running would be in the way of a retry.
+    error: :same_as_output,       // One pipe keeps a test's errors in order with the messages.
+    group: :tree(leftover_wait),  // Leftovers are killed, or they'd be in the way of a retry.
     env: [exec.Variable { name: "TESTDEAL_WORKER", value: "{worker + 1}" }],
   }
 
   if not @children.add(worker, exec.start(@command, options), stop: exec.StopOptions { grace }) {
     panic("a worker has one child at a time")
   }
+
+  @watches[worker].has_exited = false
 }
 
 fn Runner.send(edit self, worker: Size, id: TestId) {
@@ -293,7 +301,17 @@ fn Runner.send(edit self, worker: Size, id: TestId) {
 // How long until the worker's child counts as hung. Output alone doesn't put that off.
 fn Runner.time_left(self, worker: Size) -> Duration {
   if @schedule.child_of(worker) is :absent or @watches[worker].fault is not none { return forever }
-  @timeout - (@clock.time - @watches[worker].since)
+
+  // The wait for its leftovers is no hang. There's still a limit, in case it hasn't really exited.
+  extension = if @watches[worker].has_exited { leftover_wait + grace } else { 0s }
+  @timeout + extension - (@clock.time - @watches[worker].since)
+}
+
+// A child's end is only reported once its leftovers are gone too, so this asks the system. If that
+// can't say, as for lack of a file descriptor, the child gets the benefit of the doubt.
+fn Runner.seems_to_have_exited(self, worker: Size) -> Bool {
+  pid = Exec.pid(@children.child(worker) else return true)
+  pid <= 0 or Machine.process(pid) is :failed(_)
 }
 
 fn Runner.time_to_next_tick(self) -> Duration {
@@ -312,13 +330,16 @@ fn Runner.await_news(edit self) {
   while @children.next() is some(event) {
     match event {
       :output(worker, chunk) => @on_output(worker, chunk, now)
-      :exited(worker, ending) => @on_exit(worker, ending.status, now)
+      :exited(worker, ending) => @on_exit(worker, ending, now)
       :error(_, _) | :writable(_) => panic("there's no pipe for errors, and no limit on input")
     }
   }
 
   for worker in 0..@watches.size {
-    if @time_left(worker) <= 0s {
+    if @time_left(worker) > 0s { continue }
+    if not @watches[worker].has_exited and @seems_to_have_exited(worker) {
+      @watches[worker].has_exited = true
+    } else {
       @stop(worker, Fault { outcome: :hung, reason: "made no progress for {@timeout}" })
     }
   }
@@ -413,14 +434,14 @@ fn Runner.on_message(edit self, worker: Size, message: Message, now: MonotonicTi
   }
 }
 
-fn Runner.on_exit(edit self, worker: Size, status: exec.ExitStatus, now: MonotonicTime) {
+fn Runner.on_exit(edit self, worker: Size, ending: exec.RunResult, now: MonotonicTime) {
   // A held pass counts exactly if it began its line, or the child ended by itself with code 0.
   claim every id, before in old @schedule.histories {
     @schedule.histories[id].has_passed()
       == (before.has_passed()
         or old (@holds_pass(worker, id)
           and (@watches[worker].pass?.message.begins_line == true
-            or (@watches[worker].fault is none and status is :exited(0)))))
+            or (@watches[worker].fault is none and ending.status is :exited(0)))))
   }
 
   // Losing a child costs one attempt of the test that it had begun, and none of any other.
@@ -436,20 +457,20 @@ fn Runner.on_exit(edit self, worker: Size, status: exec.ExitStatus, now: Monoton
         and not @schedule.has_failure(worker)
         and (@schedule.open_test(worker) is none
           or @watches[worker].pass?.message.begins_line == true)
-        and (@watches[worker].fault is not none or status is not :exited(0)))
+        and (@watches[worker].fault is not none or ending.status is not :exited(0)))
     )
 
   claim @failed_teardowns.size == old @failed_teardowns.size + Runner.add_failed_teardown.calls.size
 
   fault = @watches[worker].fault.take()
-  is_clean_exit = fault is none and status is :exited(0)
-  cause = fault else Fault { outcome: :crashed, reason: describe(status) }
+  is_clean_exit = fault is none and ending.status is :exited(0)
+  cause = fault else Fault { outcome: :crashed, reason: describe(ending.status) }
   Fault { outcome, reason, earlier_output } = take cause
   if is_clean_exit or @watches[worker].has_plain_pass() { @confirm_pass(worker) }
   rest = progress.join_output(earlier_output, @watches[worker].transcript.take_rest())
   output = @watches[worker].overturn_pass(rest)
   if @schedule.open_test(worker) is not none {
-    time = @watches[worker].elapsed(now)
+    time = max(@watches[worker].elapsed(now) - known_wait(ending), 0s)
     @schedule.finish(worker, Attempt { outcome, time, reason, output })
   } else if @schedule.child_of(worker) is :starting(id) | :offered(id) {
     warn("before it began {@name_of(id)}, a child {reason}", output)
@@ -468,6 +489,11 @@ fn Runner.on_exit(edit self, worker: Size, status: exec.ExitStatus, now: Monoton
 // This is a function of its own so that `run`'s claim can name it.
 fn Runner.add_failed_teardown(edit self, reason: Str, output: Str) {
   @failed_teardowns.push(FailedTeardown { reason, output })
+}
+
+// How long ago the child itself ended, which is only known if its leftovers had to be killed.
+fn known_wait(ending: exec.RunResult) -> Duration {
+  if ending.status is :exited(_) | :killed(_) and not ending.complete { leftover_wait } else { 0s }
 }
 
 // Finishes the sentence "The child …".

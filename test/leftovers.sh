@@ -47,3 +47,31 @@ flaky   a
 
 1 test: 0 passed, 0 failed, 1 flaky, 0 unrun
 END
+
+# The wait for a process that won't finish is no hang, even if it's longer than the timeout.
+write_worker 'sleep 100 & echo $! > helper' :
+check 'a b' 0 --timeout 400ms <<'END'
+passed  a  (0s)
+passed  b  (0s)
+
+2 tests: 2 passed, 0 failed, 0 flaky, 0 unrun
+END
+if kill -0 "$(cat helper)" 2> /dev/null; then echo "the helper was left running"; exit 1; fi
+
+# But a child that hasn't ended gets no more time than before.
+write_worker 'sleep 100 &' 'sleep 1.4'
+check a 1 --timeout 1s --retries 0 <<'END'
+failed  a
+  attempt 1 hung after 0s: the child made no progress for 1s
+
+1 test: 0 passed, 1 failed, 0 flaky, 0 unrun
+END
+
+# Nor is that wait a part of the time of a test that crashed.
+write_worker 'sleep 100 &' 'exit 3'
+echo a | "$PROGRAM" --retries 0 -t - bash worker.sh > report && exit 1
+[ "$(tr -cd 0-9 < test-durations.json)" -lt 500 ]
+
+# A child that leaves nothing running causes no wait. Sixty waits would take 30 seconds.
+echo a | timeout 20 "$PROGRAM" --retries 59 -t - sh -c 'echo "##testdeal start a"' > report && exit 1
+grep -q '^  attempt 60 crashed' report
