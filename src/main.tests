@@ -359,6 +359,22 @@ test "input that can't be used is refused before any test runs" {
   })
 }
 
+test "a second list or resources file is refused before any test runs" {
+  (arguments, option) = each(
+    ("-t list --tests other", "--tests"),
+    ("-t list --resources db --resources port", "--resources"),
+  )
+
+  with_suite(["a 1s fail"], () => {
+    write_file("other", "b 1s pass")
+    write_file("db", `{"db": {"tests": ["*"]}}`)
+    write_file("port", `{"port": {"tests": ["a*"]}}`)
+    ran = run_command("{arguments} suite")
+    expect ran.exit_code == 2 and ran.stdout == "" and began() == ""
+    expect ran.stderr.contains(option)
+  })
+}
+
 test "a test that hangs is stopped and retried alone, and each test has its own time" {
   with_suite(["a 4s pass", "b 4s pass", "c 1s hang pass", "d 1s pass"], () => {
     ran = run_command("-j1 --timeout 5s -t list suite")
