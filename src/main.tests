@@ -375,6 +375,44 @@ test "a second list or resources file is refused before any test runs" {
   })
 }
 
+table Given    | words: Str          | only_once: Str = "" {
+  short_list   | "-t list"           | "--tests"
+  long_list    | "--tests=other"     | "--tests"
+  piped_list   | "-t -"              | "--tests"
+  needs        | "--resources needs" | "--resources"
+  joined_needs | "--resources=needs" | "--resources"
+  jobs         | "-j2"
+  retries      | "--retries 3"
+  timeout      | "--timeout 1m"
+  past_times   | "--durations times"
+  as_json      | "--json"
+}
+
+type CommandLine = List<Given> where it.size <= 5
+
+test "no file of tests or resources is ever ignored, and any other option may be repeated" (
+  given: CommandLine,
+) {
+  run_as_written()
+  lists = given.count(each => each.only_once == "--tests")
+  needs = given.count(each => each.only_once == "--resources")
+  with_suite(["a 0s pass"], () => {
+    write_file("other", "a 0s pass")
+    write_file("needs", `{"db": {"tests": ["*"]}}`)
+
+    // What follows the program is its own.
+    arguments = "{given.map(each => each.words).join(" ")} suite -t x --resources y"
+    ran = run_command(arguments.trim(), input: "a 0s pass")
+    if lists == 1 and needs <= 1 {
+      expect ran.exit_code == 0 and began() == "a1"
+    } else {
+      expect ran.exit_code == 2 and ran.stdout == "" and began() == ""
+      expect (lists != 1 and ran.stderr.contains("--tests"))
+        or (needs > 1 and ran.stderr.contains("--resources"))
+    }
+  })
+}
+
 test "a test that hangs is stopped and retried alone, and each test has its own time" {
   with_suite(["a 4s pass", "b 4s pass", "c 1s hang pass", "d 1s pass"], () => {
     ran = run_command("-j1 --timeout 5s -t list suite")
