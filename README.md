@@ -15,7 +15,7 @@ Here is part of that report. A *bystander* hadn't begun when its batch's child c
       attempt 2 passed after 102ms
     passed  sends-mail  (101ms)  [bystander]
 
-The options come before the program, which gets all that follows it.
+The options come before the program, which gets all that follows it. `--tests` and `--resources` are refused if they're given twice. Of any other, the last counts.
 
 | Option | Meaning | Default |
 |-|-|-|

@@ -54,6 +54,19 @@ fn Options.durations_path(self) -> Path {
   if @durations is some(file) { file.path() } else { "test-durations.json" }
 }
 
+// Of an option that's given twice, cli keeps the last, and it can only refuse that for all options.
+// It takes no value that looks like an option, so these words can't be anything else.
+fn Options.repeated_file(self) -> Str? {
+  words = Env.args()
+  before_program = words[..words.size - @arguments.texts().size - 1]
+  if before_program.count(word => word.starts_with("-t") or word.starts_with("--tests")) > 1 {
+    return "--tests"
+  }
+
+  if before_program.count(word => word.starts_with("--resources")) > 1 { return "--resources" }
+  none
+}
+
 // The report is made of exactly the tests that were read from the list.
 claim before report.Report.new(run) {
   any test_list.parse(_) returned names { results.are_named(run.histories, names) }
@@ -162,6 +175,10 @@ fn main() -> u8 {
   claim if result == 0 { conclude returned 0 or cli.report called }
 
   options = cli.read<Options>("testdeal") catch e { return cli.report(e) }
+  if options.repeated_file() is some(option) {
+    return complain(exit_bad_input, "{option} was given twice")
+  }
+
   if options.live and options.json {
     return complain(exit_bad_input, "--live can't be used with --json")
   }

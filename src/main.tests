@@ -378,6 +378,7 @@ test "a second list or resources file is refused before any test runs" {
 table Given    | words: Str          | only_once: Str = "" {
   short_list   | "-t list"           | "--tests"
   long_list    | "--tests=other"     | "--tests"
+  joined_list  | "-tother"           | "--tests"
   piped_list   | "-t -"              | "--tests"
   needs        | "--resources needs" | "--resources"
   joined_needs | "--resources=needs" | "--resources"
@@ -385,6 +386,7 @@ table Given    | words: Str          | only_once: Str = "" {
   retries      | "--retries 3"
   timeout      | "--timeout 1m"
   past_times   | "--durations times"
+  odd_times    | "--durations=-t"
   as_json      | "--json"
 }
 
