@@ -243,6 +243,20 @@ test "tests that no child will begin don't keep the others from running" {
   })
 }
 
+test "broken tests with no saved time don't keep shorter ones from running" {
+  run_as_written()
+  names = ["slow 0s pass"] + numbered(13, "unloadable") + ["middle 0s pass", "quick 0s pass"]
+  with_suite(names.map(name => name[..]), () => {
+    write_file(
+      "test-durations.json",
+      `{"milliseconds": {"slow 0s pass": 900, "middle 0s pass": 500, "quick 0s pass": 100}}`,
+    )
+    ran = run_command("-j1 -t list suite")
+    expect ran.stdout.ends_with("3 passed, 0 failed, 0 flaky, 13 unrun (15 bystanders)\n")
+    expect began().starts_with("slow1 t0:2 t0:1 t1:1 t2:1 t3:1 quick1 t4:2 ")
+  })
+}
+
 test "a command that only works from its sixth start still runs every test" {
   names = List.filled_by(6, at => "t{at}: 1s pass")
   with_suite(names.map(name => name[..]), () => {

@@ -1,0 +1,28 @@
+#!/bin/sh
+# Runs real children that end without beginning the test that they were sent.
+set -eu
+
+cat > worker.sh <<'END'
+while IFS= read -r name; do
+  case $name in *0 | db*) echo "can't load $name"; exit 1 ;; esac
+  printf '##testdeal %s %s\n' start "$name" pass "$name"
+done
+END
+
+# Takes how the summary begins, and the options.
+check() {
+  summary=$1 code=0
+  shift
+  "$PROGRAM" -t list "$@" sh worker.sh > report 2> errors || code=$?
+  tail -n 1 report | grep -q "^$summary" || { echo "with $*:"; tail -n 1 report; exit 1; }
+  [ "$code" = 1 ]
+}
+
+# Every tenth test is broken and has no saved time, so they're all dealt together, at the median.
+seq 400 > list
+for jobs in 1 2; do
+  awk 'BEGIN { printf "{\"milliseconds\": {" }
+    !/0$/ { printf "%s\"%d\": %d", (NR > 1 ? ", " : ""), $1, $1 }
+    END { print "}}" }' list > test-durations.json
+  check '400 tests: 360 passed, 0 failed, 0 flaky, 40 unrun' -j$jobs
+done
