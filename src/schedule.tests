@@ -166,12 +166,14 @@ data FakeChild {
 data Referee {
   schedule: Schedule,
   retries: Size,
+  times: List<u8>,              // By test.
   needs: List<List<Resource>>,  // By test.
   children: List<FakeChild?>,
   outcomes: List<List<Outcome>>,
   done: List<TestId> = [],
   false_starts: [Size; 3] = [0, 0, 0],  // In a row, by worker.
   lone_false_starts: Size = 0,          // In a row.
+  sent: Set<TestId> = Set(),
   abandoned: Set<TestId> = Set(),
   bystanders: Set<TestId> = Set(),
   is_loadable: List<Bool>,  // By test. If it isn't, every child dies before beginning it.
@@ -206,6 +208,14 @@ fn Referee.free_tests(self, worker: Size) -> List<TestId> {
   )
 }
 
+// Every second lone child is sent the shortest test that no child has been sent, and the last of
+// equals.
+fn Referee.check_choice(self, id: TestId) {
+  if @lone_false_starts % 2 == 0 or @needs.any(needed => not needed.is_empty()) { return }
+  unsent = @free_tests(0).filter(each => not @sent.has(each))
+  if unsent.min_by(each => (@times[each], -each)) is some(shortest) { expect id == shortest }
+}
+
 fn Referee.obey(edit self, worker: Size) {
   expect @schedule.is_between_lone_children()
     == (0 < @lone_false_starts < 10 and @children.all(child => child is none) and @is_any_waiting())
@@ -215,6 +225,7 @@ fn Referee.obey(edit self, worker: Size) {
       expect @children[worker] is none and @is_waiting(id) and @lone_false_starts < 10
       expect @false_starts[worker] < 3
         or (@have_all_given_up() and @children.all(child => child is none))
+      @check_choice(id)
       @children[worker] = FakeChild { given: [id], is_retry: not @outcomes[id].is_empty() }
     }
     some(:send(id)) => {
@@ -244,6 +255,7 @@ fn Referee.obey(edit self, worker: Size) {
   }
 
   if @children[worker] is some(child) {
+    @sent.extend(child.given)
     for resource in @needs[child.given[child.given.size - 1]] {
       expect @children.count(slot => @holds(slot, resource)) <= resource.limit
     }
@@ -334,6 +346,7 @@ fn check_rules(suite: [(u8, Bool)], needs: [List<Resource>], retries: Few, moves
   var referee = Referee {
     schedule: Schedule(tests, 3, retries, needs_of(needs)),
     retries,
+    times: suite.map(((ms, _)) => ms),
     needs,
     children: [none, none, none],
     outcomes: tests.map(_ => List<Outcome>()),
@@ -365,4 +378,45 @@ fn check_rules(suite: [(u8, Bool)], needs: [List<Resource>], retries: Few, moves
   recorded = referee.schedule.histories.map(history => history.attempts.map(each => each.outcome))
   expect recorded == referee.outcomes
   expect referee.schedule.done == referee.done
+}
+
+type Jobs = Int where 1 <= it <= 8
+type Crowd = Int where 0 <= it <= 40
+
+// Takes the worker's next step, with a child that passes whatever isn't broken, and dies on the
+// rest.
+fn Schedule.step(edit self, worker: Size, is_broken: fn(TestId) -> Bool) {
+  _ = @next_order(worker)
+  match @child_of(worker) {
+    :starting(id) | :offered(id) => if is_broken(id) { @end_child(worker) } else { @begin(worker) }
+    :running(_) => @finish(worker, Attempt { outcome: :passed, time: 1s })
+    :leaving => @end_child(worker)
+    :absent | :ready | :spent => {}
+  }
+}
+
+// The workers step in the given order, and then in turn until the run is over.
+fn Schedule.play_out(edit self, order: [u8], is_broken: fn(TestId) -> Bool) {
+  for pick in order { @step(Int(pick) % @worker_count(), is_broken) }
+  loop {
+    for worker in 0..@worker_count() { _ = @next_order(worker) }
+    if not @has_children() { return }
+    for worker in 0..@worker_count() { @step(worker, is_broken) }
+  }
+}
+
+test "however many broken tests have the same time, they leave no test with another time unrun" (
+  healthy: List<u8>,  // Each test's time.
+  broken: Crowd,
+  broken_time: u8,
+  jobs: Jobs,
+  order: List<u8>,
+) {
+  times = healthy + List.filled(broken, broken_time)
+  tests = times.map(ms => Test { name: "", expected_time: Duration.from_ms(ms) })
+  var schedule = Schedule(tests, jobs, 0)
+  schedule.play_out(order, id => id >= healthy.size)
+  for id, time in healthy {
+    expect time == broken_time or schedule.histories[id].has_passed()
+  }
 }
