@@ -88,9 +88,11 @@ Failed teardowns are listed after the last test, in the order in which the child
 
 A worker gives up after three children in a row that begin no test. Once all have given up, the remaining tests are sent to *lone children*, one at a time, with no other running. After a lone child begins no test, the next starts half a second later, so that a short outage can pass. An interrupt ends that pause at once.
 
+Broken tests tend to be together in line, since a test that never begins gets no saved time. So the second, fourth and so on of the lone children in a row are sent the shortest test that no child has yet been sent, if there is one, and the last listed among equals.
+
 After ten lone children in a row begin no test, the run stops, and says so on standard error. Any test that begins resets that count. The tests that remain are unrun, or failed if they were owed a retry. The durations are saved, the report is printed, and the exit code is 1.
 
-Ten tests in a row that die before their `start` look the same as a broken command, so they can stop the run too, and leave healthy tests unrun.
+Tests that die before their `start` look the same as a broken command, so ten of them can stop the run too. **Healthy tests can still be left unrun** if there are broken ones at both ends of the line: the five shortest tests that no child has been sent, and the next five in line. On a first run, with no saved times, that means near both the start and the end of the list.
 
 ## What's proved, and what's tested
 

@@ -32,6 +32,7 @@ pub type Backlog {
   queues: List<Queue>,
   queued_work: List<Duration>,  // By resource.
   postponed: Deque<TestId> = Deque(),
+  returned: Set<TestId> = Set(),  // Any other test in a batch or a queue has been sent to no child.
   false_starts: List<TestId> = [],  // Since a test last began.
 }
   claim never_wait(@batches, @needs)
@@ -180,14 +181,69 @@ pub fn Backlog.take_for(edit self, worker: Size, holdings: Holdings) -> TestId? 
   }
 
   source = @choose_batch(worker)
-  if @choose_queue(worker, holdings, rival: @batches[source].tests.first()) is some(at) {
-    id = @queues[at].tests.pop_front() else panic("the queue has a test")
-    add_work(edit @queued_work, @needs.of(id), -@expected_times[id])
-    return id
+  rival = @batches[source].tests.get(0)
+  if @choose_queue(worker, holdings, rival) is some(at) { return @take_from_queue(at, 0) }
+  if rival is none { @take_postponed(worker, holdings) } else { @take_from_batch(source, 0) }
+}
+
+// Takes a test for a child that has no other beside it, and so can have any resource.
+pub fn Backlog.take_for_lone_child(
+  edit self,
+  worker: Size,
+  holdings: Holdings,
+  prefers_shortest: Bool,
+) -> TestId? {
+  proved require worker < holdings.worker_count() == @batch_count()
+  claim every other: Int {
+    @copies(other) == (old self).copies(other) - Int(result == other)
   }
 
-  id = @batches[source].tests.pop_front() else return @take_postponed(worker, holdings)
-  @batches[source].expected_time -= @expected_times[id]
+  claim result is not none or @has_nothing_for(worker, holdings)
+
+  if prefers_shortest and @shortest_unsent() is some(id) { return @take_out(id) }
+  @take_for(worker, holdings)
+}
+
+// Among equals, it's the last listed.
+fn Backlog.shortest_unsent(self) -> TestId? {
+  waiting = @batches.flat_map(batch => batch.tests.map(id => id))
+    + @queues.flat_map(queue => queue.tests.map(id => id))
+  waiting.filter(id => not @returned.has(id)).min_by(id => (@expected_times[id], -id))
+}
+
+fn Backlog.take_out(edit self, id: TestId) -> TestId {
+  claim every other: Int {
+    @copies(other) == (old self).copies(other) - Int(result == other)
+  }
+
+  for at in 0..@batches.size {
+    if find(@batches[at].tests, id) is some(place) { return @take_from_batch(at, place) }
+  }
+
+  for at in 0..@queues.size {
+    if find(@queues[at].tests, id) is some(place) { return @take_from_queue(at, place) }
+  }
+
+  panic("the test is in a batch or a queue")
+}
+
+fn find(tests: Deque<TestId>, id: TestId) -> Size? {
+  for place, each in tests {
+    if each == id { return place }
+  }
+
+  none
+}
+
+fn Backlog.take_from_batch(edit self, at: Size, place: Size) -> TestId {
+  id = @batches[at].tests.remove(place)
+  @batches[at].expected_time -= @expected_times[id]
+  id
+}
+
+fn Backlog.take_from_queue(edit self, at: Size, place: Size) -> TestId {
+  id = @queues[at].tests.remove(place)
+  add_work(edit @queued_work, @needs.of(id), -@expected_times[id])
   id
 }
 
@@ -286,6 +342,7 @@ pub fn Backlog.put_first(edit self, worker: Size, id: TestId) {
     @copies(other) == (old self).copies(other) + Int(other == id)
   }
 
+  @returned.add(id)
   if may_wait_for(@needs.of(id), @batches.size) {
     queue = open_queue(edit @queues, @needs.of(id))
     @queues[queue].tests.push_front(id)

@@ -365,7 +365,14 @@ pub fn Schedule.next_order(edit self, worker: Size) -> Order? {
   match @child_of(worker) {
     :absent => {
       if not @may_start_child(worker) { return none }
-      id = try @backlog.take_for(worker, @holdings)
+      id = try if @has_given_up(worker) {
+        // Broken tests tend to be together in line, so every second one comes from the far end.
+        is_even_child = @lone_false_starts % 2 == 1
+        @backlog.take_for_lone_child(worker, @holdings, prefers_shortest: is_even_child)
+      } else {
+        @backlog.take_for(worker, @holdings)
+      }
+
       @holdings.acquire(worker, @backlog.needs.of(id))
       @workers[worker].child = :starting(id)
       return :start_child(id)
