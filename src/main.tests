@@ -1036,6 +1036,18 @@ test "urgent tests that no child will begin don't stop the run before the others
   })
 }
 
+test "resources take turns even if no test waits for them, and their tests stay in their batch" {
+  (jobs, limit) = each((1, 1), (1, 5), (2, 2))
+  bad = List.filled_by(24, at => "db{at}: unloadable")
+  names = bad[..18] + ["ui1 0s pass", "ui2 0s pass"] + bad[18..]
+  run_as_written()
+  with_suite(names.map(name => name[..]), () => {
+    write_file("needs", "\{\"db\": \{\"limit\": {limit}, \"tests\": [\"db*\"]}}")
+    ran = run_command("-j{jobs} --resources needs -t list suite")
+    expect ran.stdout.ends_with("2 passed, 0 failed, 0 flaky, 24 unrun (26 bystanders)\n")
+  })
+}
+
 test "--live prints each entry when its test is done, and the failed teardowns last" {
   with_suite(["a 9s pass", "b 2s fail fail", "c 1s pass then-leak"], () => {
     process = start_command("--live -j3 -t list suite")

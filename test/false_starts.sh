@@ -26,3 +26,9 @@ for jobs in 1 2; do
     END { print "}}" }' list > test-durations.json
   check '400 tests: 360 passed, 0 failed, 0 flaky, 40 unrun' -j$jobs
 done
+
+# The tests of one resource are broken. They don't use up every start, whatever the limits are.
+{ seq -f 'db%g' 40; seq -f 'ui%gx' 60; seq -f 'db%g' 41 50; } > list
+echo '{"db": {"tests": ["db*"]}}' > needs.json
+rm test-durations.json
+check '110 tests: 60 passed, 0 failed, 0 flaky, 50 unrun (110 bystanders)' -j1 --resources needs.json
