@@ -174,6 +174,7 @@ data Referee {
   false_starts: [Size; 3] = [0, 0, 0],  // In a row, by worker.
   lone_false_starts: Size = 0,          // In a row.
   sent: Set<TestId> = Set(),
+  not_begun: List<TestId> = [],  // The test of each false start since a test last began.
   abandoned: Set<TestId> = Set(),
   bystanders: Set<TestId> = Set(),
   is_loadable: List<Bool>,  // By test. If it isn't, every child dies before beginning it.
@@ -208,12 +209,23 @@ fn Referee.free_tests(self, worker: Size) -> List<TestId> {
   )
 }
 
-// Every second lone child is sent the shortest test that no child has been sent, and the last of
-// equals.
-fn Referee.check_choice(self, id: TestId) {
-  if @lone_false_starts % 2 == 0 or @needs.any(needed => not needed.is_empty()) { return }
-  unsent = @free_tests(0).filter(each => not @sent.has(each))
-  if unsent.min_by(each => (@times[each], -each)) is some(shortest) { expect id == shortest }
+// How many turns the test's resources have had since a test last began, and how many of those went
+// to tests with just the same needs.
+fn Referee.turns_had(self, id: TestId) -> (Int, Int) {
+  same = @not_begun.count(other => @needs[other] == @needs[id])
+  sharing = @not_begun.count(other => @needs[other].any(resource => @needs[id].has(resource)))
+  (max(same, sharing), same)
+}
+
+// No test goes ahead of one whose turn it is. Within that, every second lone child is sent the
+// shortest test that no child has been sent, and the last of equals.
+fn Referee.check_choice(self, worker: Size, id: TestId) {
+  unsent = @free_tests(worker).filter(each => not @sent.has(each))
+  shortest = unsent.min_by(each => (@turns_had(each), @times[each], -each)) else return
+  expect @turns_had(id) <= @turns_had(shortest)
+  if @lone_false_starts % 2 == 1 {
+    expect id == shortest or @turns_had(id) < @turns_had(shortest)
+  }
 }
 
 fn Referee.obey(edit self, worker: Size) {
@@ -225,11 +237,12 @@ fn Referee.obey(edit self, worker: Size) {
       expect @children[worker] is none and @is_waiting(id) and @lone_false_starts < 10
       expect @false_starts[worker] < 3
         or (@have_all_given_up() and @children.all(child => child is none))
-      @check_choice(id)
+      @check_choice(worker, id)
       @children[worker] = FakeChild { given: [id], is_retry: not @outcomes[id].is_empty() }
     }
     some(:send(id)) => {
       expect @is_waiting(id) and @outcomes[id].is_empty()
+      @check_choice(worker, id)
       edit child = @children[worker] else panic("a test is sent to a child")
       expect not child.holds_test and not child.is_retry and not child.is_dismissed
       child.given.push(id)
@@ -294,10 +307,12 @@ fn Referee.move(edit self, worker: Size, move: Move) {
     child.has_begun = true
     child.latest_begun = child.given.size - 1
     @abandoned = Set()
+    @not_begun = []
     @lone_false_starts = 0
     if @false_starts[worker] == 3 { @false_starts = [0, 0, 0] } else { @false_starts[worker] = 0 }
     if @false_starts.find(3) is some(idle) { @false_starts[idle] = 2 }
   } else if child.holds_test and child.given.size == 1 {
+    @not_begun.push(id)
     if @false_starts[worker] == 3 {
       @abandoned.add(id)
       @lone_false_starts += 1
@@ -419,4 +434,23 @@ test "however many broken tests have the same time, they leave no test with anot
   for id, time in healthy {
     expect time == broken_time or schedule.histories[id].has_passed()
   }
+}
+
+test "whatever the jobs and the limits are, one broken resource leaves no other test unrun" (
+  suite: List<(u8, [Bool; 3])>,  // Each test's time, and whether it needs each resource.
+  more_broken: Crowd,
+  limits: [Jobs; 3],
+  jobs: Jobs,
+  order: List<u8>,
+) {
+  // The broken resource is the first, and has tests at both ends of the line.
+  listed = suite
+    + List.filled(more_broken, (u8(255), [true, true, false]))
+    + List.filled(more_broken, (u8(0), [true, false, true]))
+  all = List.filled_by(3, id => Resource { id, limit: limits[id] })
+  needs = listed.map(((_, is_needed)) => all.filter(resource => is_needed[resource.id]))
+  tests = listed.map(((ms, _)) => Test { name: "", expected_time: Duration.from_ms(ms) })
+  var schedule = Schedule(tests, jobs, 0, needs_of(needs))
+  schedule.play_out(order, id => needs[id].has(all[0]))
+  for id, history in schedule.histories { expect history.has_passed() != needs[id].has(all[0]) }
 }
