@@ -54,7 +54,7 @@ And the rest:
 - A child's input is closed as soon as its last result is read. So if it exits badly right after that result, without waiting for its input to end, timing decides whether that's a failed teardown.
 - A failed teardown is also warned of on standard error, as is any other bad end outside a test. An interrupt keeps those that were found, but leaves out a child that was still being stopped for one.
 - If a child ends without beginning any test, the test that it was sent goes behind all the others. A worker gives up after three such children in a row, and leaves its tests to the others. Each test that begins gives one such worker another try, so where there's no room for `--jobs` children, each costs one more failed start, with its warning.
-- After such a false start, and until a test begins, the tests of each resource take turns with those of the others and those that need none, so that one broken resource doesn't stop the run. A test that went behind the others is still sent to a worker that could be sent nothing else.
+- After such a false start, and until a test begins, the tests of each resource take turns with those of the others and those that need none, whatever `--jobs` and the limits are. The turn goes to the tests that share a resource with the fewest of those false starts, and then to those whose needs were the same as the fewest. A test stays in its batch meanwhile, so turns change no rule about bystanders. A test that went behind the others is still sent to a worker that could be sent nothing else.
 - Once all workers have given up, each remaining test is sent to a lone child, until ten in a row have begun none. The run then says that it stopped, even if the tenth had the last test. If a lone child doesn't begin its test, that test alone is abandoned, and is unrun, or failed if it was a retry. If it does, all the workers come back, and the tests that were abandoned go behind all the others.
 - SIGINT, SIGTERM or SIGHUP stops the children, saves the durations, prints the report, and ends the runner by that signal. One that comes during the save or the report lets those finish. A second Ctrl-C ends it at once, and so does still being busy 30 seconds after a signal. An attempt that's cut short doesn't count, so its test is unrun, or failed if that was a retry. What the children print after the signal isn't shown.
 - The report keeps the last 64 KiB of an attempt's or a failed teardown's output, and none for a test that passes first time.

@@ -1,6 +1,7 @@
 // The tests that are waiting: a batch for each worker, and the rule for who gets which test next.
 import ./holdings { Holdings }
 import ./resources { Needs, Resource }
+import ./turns { Trust, Turns }
 
 // A test's position in the test list.
 pub type TestId = Size
@@ -13,9 +14,7 @@ data Queue { needed: List<Resource>, tests: Deque<TestId> = Deque() }
 
 // Of two tests, the one that's greater in the first field that differs goes first.
 data Urgency {
-  // This falls with each false start of a similar test. Otherwise the tests of one broken resource
-  // could be so urgent that they used up every start, and stopped the run for all the others.
-  trust: Int,
+  trust: Trust,
   // The run takes at least this much longer, for this test or for the queues of one of its
   // resources.
   time_ahead: Duration,
@@ -33,7 +32,7 @@ pub type Backlog {
   queued_work: List<Duration>,  // By resource.
   postponed: Deque<TestId> = Deque(),
   returned: Set<TestId> = Set(),  // Any other test in a batch or a queue has been sent to no child.
-  false_starts: List<TestId> = [],  // Since a test last began.
+  turns: Turns,
 }
   claim never_wait(@batches, @needs)
   claim are_sorted_by_needs(@queues, @needs)
@@ -150,7 +149,8 @@ pub fn Backlog.deal(
     batches[lightest].expected_time += expected_times[id]
   }
 
-  Backlog { needs, expected_times, batches, queues, queued_work }
+  turns = Turns(expected_times.size, needs)
+  Backlog { needs, expected_times, batches, queues, queued_work, turns }
 }
 
 // Whether a new child could be sent any test.
@@ -166,8 +166,8 @@ pub fn Backlog.has_free_test(self, holdings: Holdings) -> Bool {
 
 pub fn Backlog.batch_of(self, worker: Size) -> read Deque<TestId> { @batches[worker].tests }
 
-// Takes the most urgent test whose resources the worker can have, from the front of a queue or a
-// batch. Postponed tests come last.
+// Takes the most urgent test whose resources the worker can have, from a queue or a batch.
+// Postponed tests come last.
 pub fn Backlog.take_for(edit self, worker: Size, holdings: Holdings) -> TestId? {
   proved require worker < holdings.worker_count() == @batch_count()
   claim every other: Int {
@@ -180,10 +180,10 @@ pub fn Backlog.take_for(edit self, worker: Size, holdings: Holdings) -> TestId? 
     @has_nothing_for(worker, holdings)
   }
 
-  source = @choose_batch(worker)
-  rival = @batches[source].tests.get(0)
+  (source, place) = @choose_in_batches(worker)
+  rival = @batches[source].tests.get(place)
   if @choose_queue(worker, holdings, rival) is some(at) { return @take_from_queue(at, 0) }
-  if rival is none { @take_postponed(worker, holdings) } else { @take_from_batch(source, 0) }
+  if rival is none { @take_postponed(worker, holdings) } else { @take_from_batch(source, place) }
 }
 
 // Takes a test for a child that has no other beside it, and so can have any resource.
@@ -204,11 +204,13 @@ pub fn Backlog.take_for_lone_child(
   @take_for(worker, holdings)
 }
 
-// Among equals, it's the last listed.
+// Of the tests whose turn it is, the shortest that no child has been sent, and the last of equals.
 fn Backlog.shortest_unsent(self) -> TestId? {
   waiting = @batches.flat_map(batch => batch.tests.map(id => id))
     + @queues.flat_map(queue => queue.tests.map(id => id))
-  waiting.filter(id => not @returned.has(id)).min_by(id => (@expected_times[id], -id))
+  best =
+    try waiting.max_by(id => (@turns.trust(id), not @returned.has(id), -@expected_times[id], id))
+  if @returned.has(best) { none } else { best }
 }
 
 fn Backlog.take_out(edit self, id: TestId) -> TestId {
@@ -245,6 +247,27 @@ fn Backlog.take_from_queue(edit self, at: Size, place: Size) -> TestId {
   id = @queues[at].tests.remove(place)
   add_work(edit @queued_work, @needs.of(id), -@expected_times[id])
   id
+}
+
+// Returns a batch and a place in it. That's the front of the usual batch, unless it's the turn of
+// some other test.
+fn Backlog.choose_in_batches(self, worker: Size) -> (Size, Size) {
+  usual = @choose_batch(worker)
+  if not @turns.are_being_taken { return (usual, 0) }
+
+  var chosen = (usual, 0)
+  var highest = @turns.trust(@batches[usual].tests.first() else return chosen)
+  for step in 0..@batches.size {
+    at = (usual + step) % @batches.size
+    for place, id in @batches[at].tests {
+      if @turns.trust(id) > highest {
+        chosen = (at, place)
+        highest = @turns.trust(id)
+      }
+    }
+  }
+
+  chosen
 }
 
 // A worker does its own batch, and then helps with whichever has the most work left. But if there
@@ -303,14 +326,7 @@ fn Backlog.urgency(self, id: TestId, needed: [Resource]) -> Urgency {
     time_ahead = max(time_ahead, @queued_work[resource.id] / resource.limit)
   }
 
-  trust = -@false_starts.count(other => @are_similar(@needs.of(other), needed))
-  Urgency { trust, time_ahead, own_time, resource_count: needed.size }
-}
-
-// Whether two tests with these needs may wait for the same resource, or neither for any.
-fn Backlog.are_similar(self, these: [Resource], those: [Resource]) -> Bool {
-  may_wait_for(these.filter(resource => those.has(resource)), @batches.size)
-    or not may_wait_for(these + those, @batches.size)
+  Urgency { trust: @turns.trust(id), time_ahead, own_time, resource_count: needed.size }
 }
 
 fn Backlog.take_postponed(edit self, worker: Size, holdings: Holdings) -> TestId? {
@@ -370,6 +386,6 @@ pub fn Backlog.postpone(edit self, id: TestId) {
   @postponed.push_back(id)
 }
 
-pub fn Backlog.note_false_start(edit self, id: TestId) { @false_starts.push(id) }
+pub fn Backlog.note_false_start(edit self, id: TestId) { @turns.note_false_start(id) }
 
-pub fn Backlog.forget_false_starts(edit self) { @false_starts.clear() }
+pub fn Backlog.forget_false_starts(edit self) { @turns.forget_false_starts() }
