@@ -342,6 +342,18 @@ test "however a command is broken, it gets a fixed number of tries, and each tes
   })
 }
 
+test "a test that no child begins is tried four times, however many workers there are" {
+  jobs = each(1, 4, 16)
+  run_as_written()
+  names = numbered(20, "0s pass") + ["stuck unloadable"]
+  with_suite(names.map(name => name[..]), () => {
+    ran = run_command("-j{jobs} -t list suite")
+    expect began().count("stuck") == 4 and not ran.stderr.contains("stopped")
+    expect ran.exit_code == 1
+      and ran.stdout.contains("\nunrun   stuck unloadable  [bystander]\n\n21 tests: 20 passed")
+  })
+}
+
 test "a worker that gave up comes back while tests are waiting" {
   bad = List.filled_by(5, at => "bad{at}: unloadable")
   good = List.filled_by(10, at => "t{at}: 10s pass")

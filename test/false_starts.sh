@@ -32,3 +32,28 @@ done
 echo '{"db": {"tests": ["db*"]}}' > needs.json
 rm test-durations.json
 check '110 tests: 60 passed, 0 failed, 0 flaky, 50 unrun (110 bystanders)' -j1 --resources needs.json
+
+# A test that hangs before its "start" gets four tries, and not three for each worker.
+cat > worker.sh <<'END'
+while IFS= read -r name; do
+  if [ "$name" = 100 ]; then echo >> tries; sleep 100; fi
+  printf '##testdeal %s %s\n' start "$name" pass "$name"
+done
+END
+seq 100 > list
+check '100 tests: 99 passed, 0 failed, 0 flaky, 1 unrun' -j16 --retries 0 --timeout 2s
+[ "$(wc -l < tries)" = 4 ] || { echo "it was tried $(wc -l < tries) times"; exit 1; }
+
+# The fourth comes after all the other tests, and costs no retry.
+cat > worker.sh <<'END'
+while IFS= read -r name; do
+  case $name in
+    slow) sleep 1; touch slow-ran ;;
+    stuck) echo >> tries; [ "$(wc -l < tries)" = 4 ] && [ -e slow-ran ] || exit 1 ;;
+  esac
+  printf '##testdeal %s %s\n' start "$name" pass "$name"
+done
+END
+rm tries
+printf '%s\n' a b slow stuck | "$PROGRAM" -t - -j4 --retries 0 sh worker.sh > report 2> errors
+tail -n 1 report | grep -qx '4 tests: 4 passed, 0 failed, 0 flaky, 0 unrun (1 bystander)'
