@@ -454,3 +454,18 @@ test "whatever the jobs and the limits are, one broken resource leaves no other 
   schedule.play_out(order, id => needs[id].has(all[0]))
   for id, history in schedule.histories { expect history.has_passed() != needs[id].has(all[0]) }
 }
+
+test "however many workers there are, no test that can't begin is tried more than four times" (
+  suite: List<(u8, Bool)>,  // Each test's time, and whether it's broken.
+  jobs: Jobs,
+  order: List<u8>,
+) {
+  tests = suite.map(((ms, _)) => Test { name: "", expected_time: Duration.from_ms(ms) })
+  var schedule = Schedule(tests, jobs, 0), tries = List.filled(suite.size, 0)
+  schedule.play_out(order, id => {
+    tries[id] += 1
+    suite[id].1
+  })
+
+  expect tries.all(count => count <= 4)
+}
