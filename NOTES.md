@@ -11,7 +11,7 @@
 3. A test is never called passed or flaky unless its child said that it passed.
 4. A crash or a hang costs only the test that had begun. Tests that never began go back in line without losing a retry.
 5. A retry runs alone, in a new child. No test runs in two places at once, after it has passed, or beyond its retries.
-6. No worker sits idle while a waiting test could be sent to it, unless its children keep ending without beginning one.
+6. No worker sits idle while a waiting test could be sent to it, unless its children keep ending without beginning one, or that test is set aside for a lone child.
 7. Saving durations never loses those of tests that this run didn't time.
 8. A run exits with 0 only if every test has a pass and no teardown failed. A failed teardown never changes a test's verdict, attempts or saved time.
 9. However long the list is, a command that never begins a test is started at most three times for each worker and ten times more, and every test is still reported once.
@@ -21,6 +21,7 @@
 13. With `--live`, the entry of a test that's done never waits for the rest of the run, even when standard output is a pipe or a file.
 14. `--live` never changes which tests run, the saved times or the exit code, which is 3 as usual if the report can't be written.
 15. A crash counts even if its `start` arrives late, within half a second of the child's end.
+16. Raising `-j` never multiplies the tries of a test that can't begin. Once three children have missed it, it goes only to a lone child.
 
 ## Other rules
 The owner has settled these:
@@ -56,6 +57,8 @@ And the rest:
 - If a child ends without beginning any test, the test that it was sent goes behind all the others. A worker gives up after three such children in a row, and leaves its tests to the others. Each test that begins gives one such worker another try, so where there's no room for `--jobs` children, each costs one more failed start, with its warning.
 - After such a false start, and until a test begins, the tests of each resource take turns with those of the others and those that need none, whatever `--jobs` and the limits are. The turn goes to the tests that share a resource with the fewest of those false starts, and then to those whose needs were the same as the fewest. A test stays in its batch meanwhile, so turns change no rule about bystanders. A test that went behind the others is still sent to a worker that could be sent nothing else.
 - Once all workers have given up, each remaining test is sent to a lone child, until ten in a row have begun none. The run then says that it stopped, even if the tenth had the last test. If a lone child doesn't begin its test, that test alone is abandoned, and is unrun, or failed if it was a retry. If it does, all the workers come back, and the tests that were abandoned go behind all the others.
+- A test's count of misses is never reset, so once it's set aside, its retries need lone children too. They go ahead of the other tests that are set aside, and so does a test whose third miss came from a child that wasn't new. A test that was abandoned goes behind them.
+- When only tests that are set aside are left, all workers give up. So those tests' lone children have the same pause as any others, count toward the same ten, and have worker number 1.
 - SIGINT, SIGTERM or SIGHUP stops the children, saves the durations, prints the report, and ends the runner by that signal. One that comes during the save or the report lets those finish. A second Ctrl-C ends it at once, and so does still being busy 30 seconds after a signal. An attempt that's cut short doesn't count, so its test is unrun, or failed if that was a retry. What the children print after the signal isn't shown.
 - The report keeps the last 64 KiB of an attempt's or a failed teardown's output, and none for a test that passes first time.
 - With `--live`, a test is done once it has passed or used its retries. Any other, even an abandoned one, may yet run, so its entry comes when the run is over, in the list's order.

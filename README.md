@@ -88,13 +88,18 @@ Failed teardowns are listed after the last test, in the order in which the child
 
 A worker gives up after three children in a row that begin no test. Once all have given up, the remaining tests are sent to *lone children*, one at a time, with no other running. After a lone child begins no test, the next starts half a second later, so that a short outage can pass. An interrupt ends that pause at once.
 
+A child *misses* a test if it's sent the name and ends without beginning it. After three misses, by new children or not, the test is *set aside*. It then goes only to a lone child, after all other tests, and workers may sit idle meanwhile. If that child misses it too, it's abandoned, and only gets another lone child if some test begins afterward. So one stuck test costs four tries, whatever `-j` is. None of this costs a retry.
+
 Broken tests tend to be together in line, since a test that never begins gets no saved time. So the second, fourth and so on of the lone children in a row are sent the shortest test that no child has yet been sent, if there is one, and the last listed among equals.
 
 One broken resource doesn't stop the run either. After a child begins no test, and until some test begins, the tests of each resource take turns with those of the others and those that need none, whatever `-j` and the limits are. That comes first, so an even lone child gets the shortest of the tests whose turn it is.
 
 After ten lone children in a row begin no test, the run stops, and says so on standard error. Any test that begins resets that count. The tests that remain are unrun, or failed if they were owed a retry. The durations are saved, the report is printed, and the exit code is 1.
 
-Tests that die before their `start` look the same as a broken command, so ten of them can stop the run too. **Healthy tests can still be left unrun** if there are broken ones at both ends of the line: the five shortest tests that no child has been sent, and the next five in line. On a first run, with no saved times, that means near both the start and the end of the list.
+Tests that die before their `start` look the same as a broken command, so ten of them can stop the run too. **Healthy tests can still be left unrun:**
+
+- If there are broken tests at both ends of the line, so that the next five and the five shortest are all broken. With no saved times, the ends of the line are those of the list. With resources, it's enough that each turn goes to a broken test.
+- If some child has already missed the healthy test, as during an outage, and it's waiting behind ten broken ones.
 
 ## What's proved, and what's tested
 

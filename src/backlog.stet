@@ -6,6 +6,10 @@ import ./turns { Trust, Turns }
 // A test's position in the test list.
 pub type TestId = Size
 
+// A miss is a child that was sent a test, and ended without beginning it. After this many, the test
+// is set aside for a lone child, since each try may cost a whole timeout.
+const max_misses = 3
+
 data Batch { tests: Deque<TestId> = Deque(), expected_time: Duration = 0s }
 
 // A test that may have to wait for a resource is in no batch, since there's no telling which worker
@@ -33,6 +37,8 @@ pub type Backlog {
   postponed: Deque<TestId> = Deque(),
   returned: Set<TestId> = Set(),  // Any other test in a batch or a queue has been sent to no child.
   turns: Turns,
+  misses: Map<Int, Int> = Map(),  // By test.
+  set_aside: Deque<TestId> = Deque(),
 }
   claim never_wait(@batches, @needs)
   claim are_sorted_by_needs(@queues, @needs)
@@ -64,13 +70,20 @@ spec fn copies_queued(queues: [Queue], id: Int) -> Int {
 pub spec fn Backlog.copies(self, id: Int) -> Int {
   claim result >= 0
 
-  copies_in(@batches, id) + copies_queued(@queues, id) + @postponed.count(each => each == id)
+  copies_in(@batches, id)
+    + copies_queued(@queues, id)
+    + @postponed.count(each => each == id)
+    + @set_aside.count(each => each == id)
 }
 
-// Whether each waiting test needs a resource that the worker can't have yet.
+pub fn Backlog.misses_of(self, id: Int) -> Int { @misses.get(id) else 0 }
+
+fn Backlog.needs_lone_child(self, id: Int) -> Bool { @misses_of(id) >= max_misses }
+
+// Whether each waiting test needs a lone child, or a resource that the worker can't have yet.
 pub spec fn Backlog.has_nothing_for(self, worker: Size, holdings: Holdings) -> Bool {
   every id: Int {
-    @copies(id) == 0 or holdings.must_wait(worker, @needs.of(id))
+    @copies(id) == 0 or @needs_lone_child(id) or holdings.must_wait(worker, @needs.of(id))
   }
 }
 
@@ -153,16 +166,20 @@ pub fn Backlog.deal(
   Backlog { needs, expected_times, batches, queues, queued_work, turns }
 }
 
-// Whether a new child could be sent any test.
+// Whether a new child could be sent any test, apart from those that are set aside.
 pub fn Backlog.has_free_test(self, holdings: Holdings) -> Bool {
   claim result or every id: Int {
-    @copies(id) == 0 or any resource in @needs.of(id) { holdings.is_full(resource) }
+    @copies(id) == 0
+      or @needs_lone_child(id)
+      or any resource in @needs.of(id) { holdings.is_full(resource) }
   }
 
   @batches.any(batch => not batch.tests.is_empty())
     or @queues.any(queue => not queue.tests.is_empty() and holdings.are_free(queue.needed))
     or @postponed.any(id => holdings.are_free(@needs.of(id)))
 }
+
+pub fn Backlog.has_set_aside(self) -> Bool { not @set_aside.is_empty() }
 
 pub fn Backlog.batch_of(self, worker: Size) -> read Deque<TestId> { @batches[worker].tests }
 
@@ -186,7 +203,8 @@ pub fn Backlog.take_for(edit self, worker: Size, holdings: Holdings) -> TestId? 
   if rival is none { @take_postponed(worker, holdings) } else { @take_from_batch(source, place) }
 }
 
-// Takes a test for a child that has no other beside it, and so can have any resource.
+// Takes a test for a child that has no other beside it, and so can have any resource. The tests
+// that are set aside come after all others.
 pub fn Backlog.take_for_lone_child(
   edit self,
   worker: Size,
@@ -201,7 +219,7 @@ pub fn Backlog.take_for_lone_child(
   claim result is not none or @has_nothing_for(worker, holdings)
 
   if prefers_shortest and @shortest_unsent() is some(id) { return @take_out(id) }
-  @take_for(worker, holdings)
+  @take_for(worker, holdings) else @set_aside.pop_front()
 }
 
 // Of the tests whose turn it is, the shortest that no child has been sent, and the last of equals.
@@ -359,7 +377,9 @@ pub fn Backlog.put_first(edit self, worker: Size, id: TestId) {
   }
 
   @returned.add(id)
-  if may_wait_for(@needs.of(id), @batches.size) {
+  if @needs_lone_child(id) {
+    @set_aside.push_front(id)
+  } else if may_wait_for(@needs.of(id), @batches.size) {
     queue = open_queue(edit @queues, @needs.of(id))
     @queues[queue].tests.push_front(id)
     add_work(edit @queued_work, @needs.of(id), @expected_times[id])
@@ -383,8 +403,10 @@ pub fn Backlog.postpone(edit self, id: TestId) {
     @copies(other) == (old self).copies(other) + Int(other == id)
   }
 
-  @postponed.push_back(id)
+  if @needs_lone_child(id) { @set_aside.push_back(id) } else { @postponed.push_back(id) }
 }
+
+pub fn Backlog.note_miss(edit self, id: TestId) { @misses.increment(id) }
 
 pub fn Backlog.note_false_start(edit self, id: TestId) { @turns.note_false_start(id) }
 

@@ -271,20 +271,23 @@ pub fn Schedule.is_between_lone_children(self) -> Bool {
 pub fn Schedule.has_free_test(self) -> Bool {
   claim result or every worker in 0..@worker_count() { @is_occupied(worker) }
 
-  @backlog.has_free_test(@holdings)
+  @backlog.has_free_test(@holdings) or (@backlog.has_set_aside() and @have_all_given_up())
+}
+
+fn Schedule.have_all_given_up(self) -> Bool {
+  @false_starts_in_a_row.all(count => count >= max_false_starts)
 }
 
 fn Schedule.may_start_child(self, worker: Size) -> Bool {
   not @has_given_up(worker)
-    or (worker == last_resort
-      and @false_starts_in_a_row.all(count => count >= max_false_starts)
-      and not @has_stopped())
+    or (worker == last_resort and @have_all_given_up() and not @has_stopped())
 }
 
 // Whether the worker has a child, or a reason to have none.
 pub spec fn Schedule.is_occupied(self, worker: Size) -> Bool {
   @workers[worker].child is not :absent
-    or @backlog.has_nothing_for(worker, @holdings)
+    or (@backlog.has_nothing_for(worker, @holdings)
+      and not (@backlog.has_set_aside() and @have_all_given_up()))
     or (@false_starts_in_a_row[worker] == 3
       and (worker > 0 or any count in @false_starts_in_a_row { count < 3 }))
     or has_ten_abandoned(@histories)
@@ -551,6 +554,7 @@ pub fn Schedule.end_child(edit self, worker: Size) {
 
   match @child_of(worker) {
     :starting(id) => {
+      @backlog.note_miss(id)
       @backlog.note_false_start(id)
       if @has_given_up(worker) {
         @histories[id].abandon()
@@ -567,6 +571,7 @@ pub fn Schedule.end_child(edit self, worker: Size) {
       }
     }
     :offered(id) => {
+      @backlog.note_miss(id)
       @backlog.put_first(worker, id)
       @histories[id].note_lost_child()
       mark_bystanders(edit @histories, @backlog.batch_of(worker))
@@ -586,6 +591,13 @@ pub fn Schedule.end_child(edit self, worker: Size) {
   @backlog.put_each_first(worker, @workers[worker].to_retry)
   @workers[worker] = Worker {}
   @holdings.release_all(worker)
+
+  // If all that's left is for lone children, the workers have nothing more to try.
+  if @backlog.has_set_aside()
+      and @workers.all(each => each.child is :absent)
+      and not @backlog.has_free_test(@holdings) {
+    @false_starts_in_a_row = List.filled(@workers.size, max_false_starts)
+  }
 }
 
 // Whether the worker's child was sent the test, or was going to be. A child that's been dismissed,

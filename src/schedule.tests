@@ -97,6 +97,33 @@ test "the run stops after ten lone children in a row, and a test that begins res
   expect schedule.has_stopped() and schedule.next_order(0) is none
 }
 
+test "a test that's set aside gets another lone child only if some test begins" {
+  var schedule = schedule_of(2, 4)
+  schedule.start_in_vain(3)
+  for id in [1, 0, 1] {
+    expect schedule.next_order(1) == :start_child(id)
+    schedule.end_child(1)
+  }
+
+  // Each has been missed three times, though two workers have yet to try.
+  expect schedule.next_order(2) is none and schedule.next_order(0) == :start_child(0)
+  schedule.end_child(0)
+  expect schedule.is_between_lone_children() and schedule.next_order(0) == :start_child(1)
+  schedule.play(0, :failed)
+  expect schedule.next_order(1) is none and schedule.next_order(0) == :dismiss
+  schedule.end_child(0)
+
+  // The retry needs a lone child too, and goes first.
+  expect schedule.next_order(1) is none and schedule.next_order(0) == :start_child(1)
+  schedule.play(0, :passed)
+  expect schedule.next_order(0) == :dismiss
+  schedule.end_child(0)
+  expect schedule.next_order(0) == :start_child(0)
+  schedule.end_child(0)
+  expect schedule.next_order(0) is none and schedule.histories[0].is_abandoned
+  expect schedule.histories.map(history => history.verdict()) == [:unrun, :flaky]
+}
+
 test "a test whose pass is held stays with its child, and is retried if it failed after all" {
   var schedule = schedule_of(2, 2)
   expect schedule.next_order(0) == :start_child(0)
@@ -175,6 +202,7 @@ data Referee {
   lone_false_starts: Size = 0,          // In a row.
   sent: Set<TestId> = Set(),
   not_begun: List<TestId> = [],  // The test of each false start since a test last began.
+  missed: List<TestId> = [],     // The test of each child that ended without beginning it.
   abandoned: Set<TestId> = Set(),
   bystanders: Set<TestId> = Set(),
   is_loadable: List<Bool>,  // By test. If it isn't, every child dies before beginning it.
@@ -194,6 +222,14 @@ fn Referee.is_any_waiting(self) -> Bool {
   any id in 0..@outcomes.size { @is_waiting(id) }
 }
 
+fn Referee.is_set_aside(self, id: TestId) -> Bool { @missed.count(each => each == id) >= 3 }
+
+// Whether there's no child, and each waiting test has been missed three times.
+fn Referee.is_time_for_set_aside(self) -> Bool {
+  @children.all(child => child is none)
+    and every id in 0..@outcomes.size { not @is_waiting(id) or @is_set_aside(id) }
+}
+
 fn Referee.holds(self, slot: FakeChild?, resource: Resource) -> Bool {
   slot is some(child) and child.given[child.latest_begun..].any(id => @needs[id].has(resource))
 }
@@ -202,8 +238,9 @@ fn Referee.holds(self, slot: FakeChild?, resource: Resource) -> Bool {
 fn Referee.free_tests(self, worker: Size) -> List<TestId> {
   others = @children[..worker] + @children[worker + 1..]
   ids: List<TestId> = List.filled_by(@needs.size, id => id)
+  is_time = @is_time_for_set_aside()
   ids.filter(
-    id => @is_waiting(id) and @needs[id].all(resource => {
+    id => @is_waiting(id) and (not @is_set_aside(id) or is_time) and @needs[id].all(resource => {
       others.count(other => @holds(other, resource)) < resource.limit
     })
   )
@@ -237,11 +274,12 @@ fn Referee.obey(edit self, worker: Size) {
       expect @children[worker] is none and @is_waiting(id) and @lone_false_starts < 10
       expect @false_starts[worker] < 3
         or (@have_all_given_up() and @children.all(child => child is none))
+      expect not @is_set_aside(id) or @is_time_for_set_aside()
       @check_choice(worker, id)
       @children[worker] = FakeChild { given: [id], is_retry: not @outcomes[id].is_empty() }
     }
     some(:send(id)) => {
-      expect @is_waiting(id) and @outcomes[id].is_empty()
+      expect @is_waiting(id) and @outcomes[id].is_empty() and not @is_set_aside(id)
       @check_choice(worker, id)
       edit child = @children[worker] else panic("a test is sent to a child")
       expect not child.holds_test and not child.is_retry and not child.is_dismissed
@@ -329,8 +367,10 @@ fn Referee.move(edit self, worker: Size, move: Move) {
       }
     }
 
+    if child.holds_test and not child.has_begun { @missed.push(id) }
     @schedule.end_child(worker)
     @children[worker] = none
+    if @is_any_waiting() and @is_time_for_set_aside() { @false_starts = [3, 3, 3] }
   }
 }
 
