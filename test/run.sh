@@ -111,6 +111,23 @@ wait "$runner" || code=$?
 expect_line '^2 tests: 0 passed, 0 failed, 0 flaky, 2 unrun$'
 expect_no_helpers
 
+# A signal that reaches the children too, and ends them before the runner wakes, blames no test.
+echo 'while read -r name; do echo "##testdeal start $name"; echo $$ >> pids; exec sleep 30; done' > long.sh
+seq 8 > list
+for is_suspended in true false false false false; do
+  : > pids
+  "$PROGRAM" -j8 -t list sh long.sh > report 2> errors &
+  runner=$!
+  for _ in $(seq 400); do [ "$(wc -l < pids)" = 8 ] && break; sleep 0.05; done
+  if "$is_suspended"; then kill -STOP "$runner"; fi
+  kill -TERM "$runner" $(cat pids) 2> /dev/null || true  # The runner may have stopped some by then.
+  if "$is_suspended"; then sleep 0.1; kill -CONT "$runner"; fi
+  code=0
+  wait "$runner" || code=$?
+  [ "$code" = 143 ]
+  expect_line '^8 tests: 0 passed, 0 failed, 0 flaky, 8 unrun$'
+done
+
 # A program that isn't there is refused at once.
 code=0
 "$PROGRAM" -t list ./missing 2> report || code=$?
