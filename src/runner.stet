@@ -323,6 +323,10 @@ fn Runner.time_to_next_tick(self) -> Duration {
 fn Runner.await_news(edit self) {
   claim @failed_teardowns.size == old @failed_teardowns.size + Runner.add_failed_teardown.calls.size
 
+  // A child's end only counts if, once that had been seen, there was still no interrupt.
+  claim before Runner.on_exit(_, _, _, _) { last is_interrupted returned false }
+  claim before is_interrupted() { Children.wait called }
+
   tasks.limit_waits(@time_to_next_tick(), () => @children.wait())
 
   now = Clock.monotonic()
