@@ -22,6 +22,7 @@
 14. `--live` never changes which tests run, the saved times or the exit code, which is 3 as usual if the report can't be written.
 15. A crash counts even if its `start` arrives late, within half a second of the child's end.
 16. Raising `-j` never multiplies the tries of a test that can't begin. Once three children have missed it, it goes only to a lone child.
+17. An interrupt never makes a healthy test failed, even if it reaches the children too.
 
 ## Other rules
 The owner has settled these:
@@ -59,7 +60,8 @@ And the rest:
 - Once all workers have given up, each remaining test is sent to a lone child, until ten in a row have begun none. The run then says that it stopped, even if the tenth had the last test. If a lone child doesn't begin its test, that test alone is abandoned, and is unrun, or failed if it was a retry. If it does, all the workers come back, and the tests that were abandoned go behind all the others.
 - A test's count of misses is never reset, so once it's set aside, its retries need lone children too. They go ahead of the other tests that are set aside, and so does a test whose third miss came from a child that wasn't new. A test that was abandoned goes behind them.
 - When only tests that are set aside are left, all workers give up. So those tests' lone children have the same pause as any others, count toward the same ten, and have worker number 1.
-- SIGINT, SIGTERM or SIGHUP stops the children, saves the durations, prints the report, and ends the runner by that signal. One that comes during the save or the report lets those finish. A second Ctrl-C ends it at once, and so does still being busy 30 seconds after a signal. An attempt that's cut short doesn't count, so its test is unrun, or failed if that was a retry. What the children print after the signal isn't shown.
+- SIGINT, SIGTERM or SIGHUP stops the children, saves the durations, prints the report, and ends the runner by that signal. One that comes during the save or the report lets those finish. A second Ctrl-C ends it at once, and so does still being busy 30 seconds after a signal. An attempt that's cut short doesn't count, so its test is unrun, or failed if that was a retry. What the children print once it's noticed isn't shown.
+- A child's end or a `fail` that's only read after an interrupt was sent is taken to have come after it, even if the runner was suspended and it really came first. Such a `fail` is no attempt, but still overrules a pass that's held.
 - The report keeps the last 64 KiB of an attempt's or a failed teardown's output, and none for a test that passes first time.
 - With `--live`, a test is done once it has passed or used its retries. Any other, even an abandoned one, may yet run, so its entry comes when the run is over, in the list's order.
 - With `--live`, nothing more goes to standard output once a write has failed, so the report has no gap. It says that the report is incomplete when the run is over.

@@ -84,6 +84,8 @@ Failed teardowns are listed after the last test, in the order in which the child
 
     2 tests: 2 passed, 0 failed, 0 flaky, 0 unrun; 1 failed teardown
 
+A child that ends after the runner was sent SIGINT, SIGTERM or SIGHUP was cut short, even if the signal reached it too, as when a job is canceled. That end is neither an attempt nor a failed teardown. A child that's killed with no interrupt, or before it, has crashed.
+
 ## When the command looks broken
 
 A worker gives up after three children in a row that begin no test. Once all have given up, the remaining tests are sent to *lone children*, one at a time, with no other running. After a lone child begins no test, the next starts half a second later, so that a short outage can pass. An interrupt ends that pause at once.

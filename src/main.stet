@@ -4,11 +4,12 @@ import error
 import exec
 import io
 import printf
-import sockets
+import sockets { Signals }
 import system
 import tasks
 import unix { Stderr }
 import ./durations
+import ./interrupts { Interrupts }
 import ./printer
 import ./report { Report }
 import ./resources { Needs }
@@ -20,9 +21,6 @@ import ./test_list
 const exit_tests_failed = 1
 const exit_bad_input = 2
 const exit_not_written = 3
-
-// After a signal, this is ample time to stop the children, save the durations and print the report.
-const shutdown_time = 30s
 
 type JobCount = Int where it >= 1
 type Timeout = Duration where it > 0s, "has to be more than 0s"
@@ -107,13 +105,18 @@ fn read_needs(options: Options, names: [Text]) -> Needs {
   needs
 }
 
-fn run_suite(take schedule: Schedule, command: Command, options: Options) -> Run {
+fn run_suite(
+  take schedule: Schedule,
+  command: Command,
+  options: Options,
+  signals: Interrupts,
+) -> Run {
   if not options.live {
-    return runner.run(schedule, command, options.timeout, is_live: false)
+    return runner.run(schedule, command, options.timeout, signals, is_live: false)
   }
 
   with Stderr = printer.SpooledErrors {} {
-    runner.run(schedule, command, options.timeout, is_live: true)
+    runner.run(schedule, command, options.timeout, signals, is_live: true)
   }
 }
 
@@ -166,9 +169,9 @@ fn complain(exit_code: u8, message: Str) -> u8 {
 }
 
 fn main() -> u8 {
-  claim after runner.run(_, _, _, _) returned _ { conclude called }
+  claim after runner.run(_, _, _, _, _) returned _ { conclude called }
   claim before conclude(_, reported) {
-    any runner.run(_, _, _, _) returned ran { reported == ran }
+    any runner.run(_, _, _, _, _) returned ran { reported == ran }
   }
 
   // Apart from printing its help, it only exits with 0 when the suite is green.
@@ -190,10 +193,10 @@ fn main() -> u8 {
   }
 
   // Signals stay caught until the report is out, or one that came during the save would lose it.
-  (exit_code, received) = sockets.until_signal([:int, :term, :hup], shutdown_time, () => {
+  (exit_code, received) = interrupts.catch_during(signals => {
     printer.run_beside(() => {
       schedule = planned.take() else panic("this runs once")  // Taking it saves a copy.
-      run = run_suite(schedule, command, options)
+      run = run_suite(schedule, command, options, signals)
       tasks.uncanceled(forever, () => conclude(options, run))
     })
   })

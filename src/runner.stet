@@ -7,6 +7,7 @@ import system
 import tasks
 import unix { Machine }
 import ./backlog { TestId }
+import ./interrupts { Interrupts }
 import ./listening { ListeningClock }
 import ./printer
 import ./progress { Message, Transcript }
@@ -46,6 +47,7 @@ type Runner {
   schedule: Schedule,
   command: Command,
   timeout: Duration,
+  signals: Interrupts,
   clock: ListeningClock,
   children: Children<Size>,  // By worker.
   watches: List<Watch>,      // By worker.
@@ -86,10 +88,16 @@ spec fn Runner.holds_pass(self, worker: Size, id: Int) -> Bool {
   @watches[worker].pass is not none and @schedule.open_test(worker) == id
 }
 
-// Runs tests until none is left that a worker will take, or this task is canceled. A child gets
+// Runs tests until none is left that a worker will take, or there is an interrupt. A child gets
 // `timeout` to begin a test, as long again to finish it, and as long to exit once it's dismissed.
 // A live run gives each test's entry to the printer.
-pub fn run(take schedule: Schedule, command: Command, timeout: Duration, is_live: Bool) -> Run {
+pub fn run(
+  take schedule: Schedule,
+  command: Command,
+  timeout: Duration,
+  signals: Interrupts,
+  is_live: Bool,
+) -> Run {
   require schedule.histories.all(history => not history.has_run())
 
   // Even if the run is canceled, every test comes back.
@@ -97,7 +105,7 @@ pub fn run(take schedule: Schedule, command: Command, timeout: Duration, is_live
 
   // Unless it's canceled, it goes on until each test has passed, used its retries or been
   // abandoned, or ten lone children in a row have begun none.
-  claim if not is_interrupted returned true {
+  claim if not Interrupts.have_come returned true {
     has_ten_abandoned(result.histories)
       or every history in result.histories { not is_owed_a_run(history, (old schedule).retries) }
   }
@@ -126,13 +134,14 @@ pub fn run(take schedule: Schedule, command: Command, timeout: Duration, is_live
     schedule,
     command,
     timeout,
+    signals,
     clock: ListeningClock(timeout, now),
     children: Children<Size>.new(system.no_limit),
     watches,
   }
 
   var shown = 0  // How many of the tests that are done.
-  while not is_interrupted() {
+  while not runner.signals.have_come() {
     invariant shown == if is_live { runner.schedule.done.size } else { 0 }
     invariant every id in 0..runner.schedule.histories.size {
       show(id, _).calls.size == runner.schedule.done[..shown].count(each => each == id)
@@ -231,9 +240,6 @@ fn show_unfinished(schedule: Schedule) {
 // The id is there so that `run`'s claims can name it.
 fn show(_id: TestId, history: History) { printer.print(report.entry_text(history)) }
 
-// This is a function of its own so that `run`'s claim can name it.
-fn is_interrupted() -> Bool { tasks.is_canceled() }
-
 // A test that's cut short here has done nothing wrong, so no attempt is recorded for it.
 fn Runner.stop_all(edit self) {
   claim if not old @schedule.has_children() { @schedule.histories == old @schedule.histories }
@@ -242,7 +248,8 @@ fn Runner.stop_all(edit self) {
   for worker in 0..@watches.size {
     if @watches[worker].has_plain_pass() { @confirm_pass(worker) }
     if @schedule.open_test(worker) is some(id) {
-      rest = @watches[worker].transcript.take_rest()
+      earlier_output = copy (@watches[worker].fault?.earlier_output else "")
+      rest = progress.join_output(earlier_output, @watches[worker].transcript.take_rest())
       warn("interrupted during {@name_of(id)}", @watches[worker].overturn_pass(rest))
     }
   }
@@ -324,8 +331,8 @@ fn Runner.await_news(edit self) {
   claim @failed_teardowns.size == old @failed_teardowns.size + Runner.add_failed_teardown.calls.size
 
   // A child's end only counts if, once that had been seen, there was still no interrupt.
-  claim before Runner.on_exit(_, _, _, _) { last is_interrupted returned false }
-  claim before is_interrupted() { Children.wait called }
+  claim before Runner.on_exit(_, _, _, _) { last Interrupts.ask returned false }
+  claim before Interrupts.ask(_) { Children.wait called }
 
   tasks.limit_waits(@time_to_next_tick(), () => @children.wait())
 
@@ -334,7 +341,7 @@ fn Runner.await_news(edit self) {
   while @children.next() is some(event) {
     match event {
       :output(worker, chunk) => @on_output(worker, chunk, now)
-      :exited(worker, ending) => @on_exit(worker, ending, now)
+      :exited(worker, ending) => if not @signals.ask() { @on_exit(worker, ending, now) }
       :error(_, _) | :writable(_) => panic("there's no pipe for errors, and no limit on input")
     }
   }
@@ -388,7 +395,13 @@ fn Runner.on_output(edit self, worker: Size, chunk: [u8], now: MonotonicTime) {
   while @watches[worker].fault is none {
     message =
       @watches[worker].transcript.next_message(name => @schedule.is_with(worker, name)) else break
-    @on_message(worker, message, now)
+    if message.kind is :failed and @signals.ask() {
+      // The interrupt may be why it failed, so this is no attempt. But nor has the test passed.
+      earlier_output = @watches[worker].overturn_pass(message.output)
+      @stop(worker, Fault { outcome: :crashed, reason: "was interrupted", earlier_output })
+    } else {
+      @on_message(worker, message, now)
+    }
   }
 }
 

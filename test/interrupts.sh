@@ -40,10 +40,10 @@ check() {
 seq 3 > list
 unrun='0 passed, 0 failed, 0 flaky, 3 unrun'
 while read -r reaction; do
-  for signal in 'TERM 143' 'HUP 129'; do
-    check $signal "$unrun" '' "$reaction"
-    check $signal "$unrun" start "$reaction"
-    check $signal '3 passed, 0 failed, 0 flaky, 0 unrun' 'start pass' "$reaction"
+  for ending in 'TERM 143' 'HUP 129'; do
+    check $ending "$unrun" '' "$reaction"
+    check $ending "$unrun" start "$reaction"
+    check $ending '3 passed, 0 failed, 0 flaky, 0 unrun' 'start pass' "$reaction"
   done
 done <<'END'
 :
