@@ -1,9 +1,7 @@
 # Notes
 
 ## Open questions
-- With `--live`, should a pass be shown as soon as it's read? For now it's shown once it counts, when its child begins another test or ends, since a `fail` can replace it until then. So the entry of a child's last test waits for that child's teardown, but never for another test.
-- May `--live` use two more file descriptors? It takes them at its first warning, so that a stalled reader of warnings can't add to the saved times. If the limit only just fits one child, as `ulimit -n 15` does, later tests are then unrun. If it can't have them, a warning waits for its reader as it does without `--live`. Those are the known exceptions to rule 14.
-- The spec gives no format for progress messages, so README.md defines one, and each test framework needs a small adapter. It has no "skipped", since the report has no such verdict.
+There are none.
 
 ## Rules that must always hold
 1. Every test that I list appears exactly once in the report, unless the runner is killed outright, as by SIGKILL or SIGQUIT.
@@ -35,6 +33,9 @@ The owner has settled these:
 - A short list gets one lone child for each test. With fewer than ten, the run ends without saying that it stopped.
 - A test that's only waiting for a resource isn't a bystander.
 - The stop after ten lone children still applies with resources. They change the order of the tests, so such a stop may leave other healthy tests unrun than it would without them.
+- With `--live`, a pass is shown only once it counts, even if that waits for a teardown or for work before the next `start`.
+- `--live` may use two more file descriptors. It takes them at its first warning, so that a stalled reader of warnings can't add to the saved times. If the limit only just fits one child, later tests are then unrun. If it can't have them, a warning waits for its reader as it does without `--live`. Those are the known exceptions to rule 14.
+- There's no "skipped", as a message or as a verdict.
 
 And the rest:
 - Names are trimmed, blank lines are skipped, and a repeated name is one test. Without `--live`, the report keeps the list's order.

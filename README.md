@@ -34,7 +34,7 @@ It exits with 0 if every test is passed or flaky and no teardown failed, 1 if an
 
 With `--live`, the entries of the text report come in the order in which the tests are done. Failed teardowns and the summary still come last. It can't be used with `--json`.
 
-- A test is done once it has passed or used its retries. A pass counts when its child begins another test or ends, so a child's last test is shown after that child's teardown.
+- A test is done once it has passed or used its retries. A pass counts when its child begins another test or ends, so its entry waits for any work before the next `start`, or for that child's teardown.
 - Tests that were never done, as after an interrupt, follow when the run is over, in the list's order.
 - A slow reader, such as a pager, doesn't hold up the tests or the save. What it has yet to read waits in memory. Warnings, on standard error, wait their turn with the entries, so `2>&1` splits no entry.
 - If standard output can't be written, as after `| head`, the run finishes, the durations are saved, and the exit code is 3.
