@@ -42,9 +42,12 @@ pub type Backlog {
 }
   claim never_wait(@batches, @needs)
   claim are_sorted_by_needs(@queues, @needs)
+  // A test is set aside exactly if it has been missed three times.
+  claim are_sorted_by_misses(@batches, @queues, @postponed, @set_aside, @misses)
   claim every method {
     @batch_count() == old @batch_count() and identical(@needs, old @needs)
   }
+  claim every method except [note_miss] { identical(@misses, old @misses) }
 
 spec fn never_wait(batches: [Batch], needs: Needs) -> Bool {
   every batch in batches {
@@ -58,6 +61,23 @@ spec fn are_sorted_by_needs(queues: [Queue], needs: Needs) -> Bool {
   }
 }
 
+spec fn are_sorted_by_misses(
+  batches: [Batch],
+  queues: [Queue],
+  postponed: Deque<TestId>,
+  set_aside: Deque<TestId>,
+  misses: Map<Int, Int>,
+) -> Bool {
+  opaque
+  every id: Int {
+    if (misses.get(id) else 0) >= 3 {
+      copies_in(batches, id) + copies_queued(queues, id) + postponed.count(each => each == id) == 0
+    } else {
+      set_aside.count(each => each == id) == 0
+    }
+  }
+}
+
 spec fn copies_in(batches: [Batch], id: Int) -> Int {
   batches.sum(batch => batch.tests.count(each => each == id))
 }
@@ -68,6 +88,8 @@ spec fn copies_queued(queues: [Queue], id: Int) -> Int {
 
 // How many times the test is waiting.
 pub spec fn Backlog.copies(self, id: Int) -> Int {
+  opaque
+
   claim result >= 0
 
   copies_in(@batches, id)
@@ -78,7 +100,7 @@ pub spec fn Backlog.copies(self, id: Int) -> Int {
 
 pub fn Backlog.misses_of(self, id: Int) -> Int { @misses.get(id) else 0 }
 
-fn Backlog.needs_lone_child(self, id: Int) -> Bool { @misses_of(id) >= max_misses }
+pub fn Backlog.needs_lone_child(self, id: Int) -> Bool { @misses_of(id) >= max_misses }
 
 // Whether each waiting test needs a lone child, or a resource that the worker can't have yet.
 pub spec fn Backlog.has_nothing_for(self, worker: Size, holdings: Holdings) -> Bool {
@@ -126,8 +148,9 @@ pub fn Backlog.deal(
 ) -> Backlog {
   require worker_count > 0
   claim result.batch_count() == worker_count and identical(result.needs, old needs)
+  claim not result.has_set_aside()
   claim every other: Int {
-    result.copies(other) == Int(0 <= other < expected_times.size)
+    result.copies(other) == Int(0 <= other < expected_times.size) and result.misses_of(other) == 0
   }
 
   var longest_first: List<TestId> = List.filled_by(expected_times.size, id => id)
@@ -179,9 +202,35 @@ pub fn Backlog.has_free_test(self, holdings: Holdings) -> Bool {
     or @postponed.any(id => holdings.are_free(@needs.of(id)))
 }
 
-pub fn Backlog.has_set_aside(self) -> Bool { not @set_aside.is_empty() }
+pub fn Backlog.has_set_aside(self) -> Bool {
+  claim result or every id: Int { @copies(id) == 0 or not @needs_lone_child(id) }
 
-pub fn Backlog.batch_of(self, worker: Size) -> read Deque<TestId> { @batches[worker].tests }
+  not @set_aside.is_empty()
+}
+
+// Whether no test is waiting, apart from any that are set aside.
+pub fn Backlog.is_line_empty(self) -> Bool {
+  claim result == every id: Int { @copies(id) == 0 or @needs_lone_child(id) }
+
+  prove every batch in @batches {
+    if batch.tests.first() is some(id) { copies_in(@batches, id) > 0 }
+  }
+
+  prove every queue in @queues {
+    if queue.tests.first() is some(id) { copies_queued(@queues, id) > 0 }
+  }
+
+  prove if @postponed.first() is some(id) { @copies(id) > 0 and not @needs_lone_child(id) }
+  @batches.all(batch => batch.tests.is_empty())
+    and @queues.all(queue => queue.tests.is_empty())
+    and @postponed.is_empty()
+}
+
+pub fn Backlog.batch_of(self, worker: Size) -> read Deque<TestId> {
+  claim every id in result { @copies(id) >= 1 }
+
+  @batches[worker].tests
+}
 
 // Takes the most urgent test whose resources the worker can have, from a queue or a batch.
 // Postponed tests come last.
@@ -191,8 +240,9 @@ pub fn Backlog.take_for(edit self, worker: Size, holdings: Holdings) -> TestId? 
     @copies(other) == (old self).copies(other) - Int(result == other)
   }
 
+  claim @set_aside == old @set_aside
   claim if result is some(id) {
-    not holdings.must_wait(worker, @needs.of(id))
+    not holdings.must_wait(worker, @needs.of(id)) and not @needs_lone_child(id)
   } else {
     @has_nothing_for(worker, holdings)
   }
@@ -212,11 +262,15 @@ pub fn Backlog.take_for_lone_child(
   prefers_shortest: Bool,
 ) -> TestId? {
   proved require worker < holdings.worker_count() == @batch_count()
+  proved require every resource: Resource { not holdings.is_full(resource) }
   claim every other: Int {
     @copies(other) == (old self).copies(other) - Int(result == other)
   }
 
-  claim result is not none or @has_nothing_for(worker, holdings)
+  claim result is not none or (not @has_set_aside() and @has_nothing_for(worker, holdings))
+  claim if result is some(id) and @needs_lone_child(id) {
+    every other: Int { @copies(other) == 0 or @needs_lone_child(other) }
+  }
 
   if prefers_shortest and @shortest_unsent() is some(id) { return @take_out(id) }
   @take_for(worker, holdings) else @set_aside.pop_front()
@@ -232,6 +286,7 @@ fn Backlog.shortest_unsent(self) -> TestId? {
 }
 
 fn Backlog.take_out(edit self, id: TestId) -> TestId {
+  claim not @needs_lone_child(result)
   claim every other: Int {
     @copies(other) == (old self).copies(other) - Int(result == other)
   }
@@ -270,6 +325,10 @@ fn Backlog.take_from_queue(edit self, at: Size, place: Size) -> TestId {
 // Returns a batch and a place in it. That's the front of the usual batch, unless it's the turn of
 // some other test.
 fn Backlog.choose_in_batches(self, worker: Size) -> (Size, Size) {
+  claim result.0 < @batches.size
+  claim result.1 < @batches[result.0].tests.size
+    or every batch in @batches { batch.tests.is_empty() }
+
   usual = @choose_batch(worker)
   if not @turns.are_being_taken { return (usual, 0) }
 
@@ -406,8 +465,20 @@ pub fn Backlog.postpone(edit self, id: TestId) {
   if @needs_lone_child(id) { @set_aside.push_back(id) } else { @postponed.push_back(id) }
 }
 
-pub fn Backlog.note_miss(edit self, id: TestId) { @misses.increment(id) }
+pub fn Backlog.note_miss(edit self, id: TestId) {
+  proved require @copies(id) == 0
+  claim identical(self, Backlog { ..old self, misses: @misses })
+  claim every other: Int {
+    @misses_of(other) == (old self).misses_of(other) + Int(other == id)
+  }
 
-pub fn Backlog.note_false_start(edit self, id: TestId) { @turns.note_false_start(id) }
+  @misses[id] = @misses_of(id) + 1
+}
+
+pub fn Backlog.note_false_start(edit self, id: TestId) {
+  claim identical(self, Backlog { ..old self, turns: @turns })
+
+  @turns.note_false_start(id)
+}
 
 pub fn Backlog.forget_false_starts(edit self) { @turns.forget_false_starts() }

@@ -500,6 +500,20 @@ fn Runner.on_exit(edit self, worker: Size, ending: exec.RunResult, now: Monotoni
     }
   }
 
+  prove @watches[worker].fault is none and @watches[worker].pass is none
+  prove every id, before in old @schedule.histories {
+    @schedule.histories[id].attempts.size
+      == before.attempts.size + Int(old @schedule.open_test(worker) == id)
+  }
+
+  prove every id, before in old @schedule.histories {
+    @schedule.histories[id].has_passed()
+      == (before.has_passed()
+        or old (@holds_pass(worker, id)
+          and (@watches[worker].pass?.message.begins_line == true
+            or (@watches[worker].fault is none and ending.status is :exited(0)))))
+  }
+
   @schedule.end_child(worker)
 }
 

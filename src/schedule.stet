@@ -78,6 +78,19 @@ pub type Schedule {
         and every count in @false_starts_in_a_row { count == max_false_starts }
     }
   }
+  // A test that's been missed three times is only ever with a lone child until it begins.
+  claim every at, worker in @workers {
+    if worker.child is :starting(id) | :offered(id) and @backlog.misses_of(id) >= 3 {
+      @false_starts_in_a_row[at] == max_false_starts
+    }
+  }
+  // If only such tests are left, it's the lone children's turn.
+  claim if is_time_for_set_aside(@backlog, @workers) {
+    every count in @false_starts_in_a_row { count == max_false_starts }
+  }
+  claim every method except [end_child] {
+    every id: Int { @backlog.misses_of(id) == (old @backlog).misses_of(id) }
+  }
   // No test stays abandoned once another has begun, since that shows that the command works.
   claim every history in @histories {
     not history.is_abandoned or every count in @false_starts_in_a_row { count == max_false_starts }
@@ -343,6 +356,14 @@ pub fn Schedule.next_order(edit self, worker: Size) -> Order? {
     @starts_left(worker) == old @starts_left(worker) - 1 and @starts_left(worker) >= 0
   }
 
+  // After three misses, a test only goes to a new child, with no other running, and when no test
+  // with fewer misses is waiting.
+  claim if result is some(:start_child(id) | :send(id)) and @backlog.misses_of(id) >= 3 {
+    (every each in 0..@worker_count() { old @child_of(each) is :absent }) and every other: Int {
+      @backlog.copies(other) == 0 or @backlog.misses_of(other) >= 3
+    }
+  }
+
   // A retry never follows another test in its child.
   claim if result is some(:send(id)) {
     @histories[id].attempts.is_empty()
@@ -369,6 +390,11 @@ pub fn Schedule.next_order(edit self, worker: Size) -> Order? {
     :absent => {
       if not @may_start_child(worker) { return none }
       id = try if @has_given_up(worker) {
+        prove every each in @workers { each.child is :absent }
+        prove every resource: Resource { not @holdings.is_full(resource) } by {
+          unheld_resource_is_free(@holdings, resource)
+        }
+
         // Broken tests tend to be together in line, so every second one comes from the far end.
         is_even_child = @lone_false_starts % 2 == 1
         @backlog.take_for_lone_child(worker, @holdings, prefers_shortest: is_even_child)
@@ -522,6 +548,11 @@ pub fn Schedule.end_child(edit self, worker: Size) {
   // No test loses a retry.
   claim has_same_attempts(@histories, old @histories) and @retries == old @retries
   claim @child_of(worker) is :absent
+  claim every other in 0..@worker_count() {
+    other == worker
+      or (@child_of(other) == old @child_of(other) and @open_test(other) == old @open_test(other))
+  }
+
   claim every each in 0..@worker_count() {
     @has_failure(each) == (old @has_failure(each) and each != worker)
   }
@@ -539,6 +570,18 @@ pub fn Schedule.end_child(edit self, worker: Size) {
       == (before.is_abandoned or old (@child_of(worker) == :starting(id) and @has_given_up(worker)))
   }
 
+  // Every miss is counted. However many workers there are, any after the third abandons the test,
+  // and so is its last unless some test begins.
+  claim every id: Int {
+    @backlog.misses_of(id)
+      == (old @backlog).misses_of(id)
+        + Int(old (@child_of(worker) is :starting(sent) | :offered(sent) and sent == id))
+  }
+
+  claim if old @child_of(worker) is :starting(id) | :offered(id) and @backlog.misses_of(id) > 3 {
+    @histories[id].is_abandoned
+  }
+
   // The new bystanders are exactly the tests that were counting on this child, and hadn't begun.
   claim every id, before in old @histories {
     @histories[id].is_bystander
@@ -552,11 +595,21 @@ pub fn Schedule.end_child(edit self, worker: Size) {
     }
   }
 
+  // No other child has this one's test, so the miss is nothing to them.
+  prove every at, other in @workers {
+    if other.child is :starting(id) | :offered(id) and at != worker {
+      not (@child_of(worker) is :starting(sent) | :offered(sent) and sent == id)
+    }
+  } by {
+    if other.child is :starting(id) | :offered(id) { prove holders(@workers, id) <= 1 }
+  }
+
   match @child_of(worker) {
     :starting(id) => {
+      is_lone_child = @has_given_up(worker)
       @backlog.note_miss(id)
       @backlog.note_false_start(id)
-      if @has_given_up(worker) {
+      if is_lone_child {
         @histories[id].abandon()
         @lone_false_starts += 1
       } else {
@@ -587,17 +640,36 @@ pub fn Schedule.end_child(edit self, worker: Size) {
     }
   }
 
+  prove every id, before in old @histories {
+    @histories[id].is_bystander
+      == (before.is_bystander or (before.attempts.is_empty() and old @is_counting_on(worker, id)))
+  }
+
+  prove every at, other in @workers {
+    if other.child is :starting(id) | :offered(id) and at != worker {
+      @backlog.misses_of(id) == (old @backlog).misses_of(id)
+    }
+  }
+
   // A retry goes to the front of the line, so that a long one doesn't hold up the end of the run.
   @backlog.put_each_first(worker, @workers[worker].to_retry)
   @workers[worker] = Worker {}
   @holdings.release_all(worker)
 
   // If all that's left is for lone children, the workers have nothing more to try.
-  if @backlog.has_set_aside()
-      and @workers.all(each => each.child is :absent)
-      and not @backlog.has_free_test(@holdings) {
-    @false_starts_in_a_row = List.filled(@workers.size, max_false_starts)
-  }
+  if is_time_for_set_aside(@backlog, @workers) { give_up_all(edit @false_starts_in_a_row) }
+}
+
+fn give_up_all(edit false_starts: List<Size>) {
+  claim false_starts.size == old false_starts.size
+  claim every count in false_starts { count == max_false_starts }
+  claim false_starts.sum(count => max_false_starts - count) == 0
+
+  for edit count in false_starts { count = max_false_starts }
+}
+
+fn is_time_for_set_aside(waiting: Backlog, workers: [Worker]) -> Bool {
+  waiting.has_set_aside() and workers.all(each => each.child is :absent) and waiting.is_line_empty()
 }
 
 // Whether the worker's child was sent the test, or was going to be. A child that's been dismissed,
