@@ -1,7 +1,7 @@
 # Notes
 
 ## Open questions
-There are none.
+- If a child crashes and leaves something running, and an interrupt comes within its half second, should the crash count? For now it doesn't, so the test is unrun. The runner only hears of a child's end once its leftovers are gone, and to know sooner it would have to keep polling every child.
 
 ## Rules that must always hold
 1. Every test that I list appears exactly once in the report, unless the runner is killed outright, as by SIGKILL or SIGQUIT.
@@ -49,7 +49,7 @@ And the rest:
 - The timeout also limits how long a child takes to begin a test, and to exit once its input ends. Other output doesn't extend it.
 - Each time that the runner is held up, as by Ctrl-Z or a pager, at most a second of that counts toward a timeout, or a tenth of the timeout if that's less. All of it counts in an attempt's time.
 - A child is stopped by SIGTERM, and SIGKILL 2 seconds later. A result that it prints meanwhile doesn't count.
-- A child that ends by itself only counts as ended once all that it started has finished, or been killed after half a second. Until then it keeps its worker and its resources, and an interrupt still cuts it short. That wait is never a hang. It only counts in a crashed attempt's time if nothing had to be killed.
+- A child that ends by itself only counts as ended once all that it started has finished, or been killed after half a second. Until then it keeps its worker and its resources. That wait only counts in a crashed attempt's time if nothing had to be killed.
 - A message that's out of turn, or names another test, counts as a crash. So does exiting with 0 during a test.
 - A message may follow other text on its line, and may come on standard output or standard error. If a line seems to hold several, the last one counts, unless it's part of the name of the child's test.
 - A pass counts once the child begins its next test or ends. Until then, another `pass` or a `fail` for that test replaces it. A `fail` is final.

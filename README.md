@@ -84,7 +84,7 @@ Failed teardowns are listed after the last test, in the order in which the child
 
     2 tests: 2 passed, 0 failed, 0 flaky, 0 unrun; 1 failed teardown
 
-A child that ends after the runner was sent SIGINT, SIGTERM or SIGHUP was cut short, even if the signal reached it too, as when a job is canceled. That end is neither an attempt nor a failed teardown. A child that's killed with no interrupt, or before it, has crashed.
+A child that ends after the runner was sent SIGINT, SIGTERM or SIGHUP was cut short, even if the signal reached it too, as when a job is canceled. That end is neither an attempt nor a failed teardown. The same goes for a child whose half second an interrupt cuts short. A child that's killed with no interrupt has crashed.
 
 ## When the command looks broken
 
@@ -114,14 +114,16 @@ A child is *dismissed* when its input is closed, and *lost* if it ends before th
 - **Verdicts match the attempts.** A test is flaky exactly when it has both a pass and an attempt that didn't pass, and nothing follows a pass.
 - **A run only exits with 0 if every test has a pass,** no failed teardown was recorded, and no write of the report was found to have failed. Which other code it exits with is only tested.
 - **A test only passes if a `pass` with its name was read.** A `fail` overrules that pass until the child begins another test, ends, or is being stopped for a hang, a message out of turn or an interrupt. If the child crashes or hangs in that time, the pass counts only if it began its line. Picking the messages out of a child's output, and which passes an interrupt keeps, are only tested. A test can still imitate a message (see above).
-- **A crash or a hang costs one attempt of the test that had begun,** and none of any other, so bystanders keep their retries. Each attempt is added to the test that made it, and none is dropped.
-- **A failed teardown is recorded** exactly when a dismissed child, in which every test passed, ends badly. So a crash between two tests isn't one, and the run can still exit with 0. A failed teardown adds no attempt to any test, and the report's data has as many as were recorded. Their order and text, and the tests' saved times, are only tested.
+- **A crash or a hang costs one attempt of the test that had begun,** and none of any other, so bystanders keep their retries. Each attempt is added to the test that made it, and none is dropped. The half second for what a child started, and the messages that arrive in it, are only tested.
+- **A child's end only counts if the runner, having seen it, asks for an interrupt and finds none.** Otherwise it's neither an attempt nor a failed teardown. That asking finds every signal that was sent, and that a `fail` after one is no attempt, are only tested.
+- **A failed teardown is recorded** exactly when a dismissed child, in which every test passed, ends badly, and that end counts. So a crash between two tests isn't one, and the run can still exit with 0. A failed teardown adds no attempt to any test, and the report's data has as many as were recorded. Their order and text, and the tests' saved times, are only tested.
 - **The bystander mark** goes to exactly the tests that hadn't begun, and that a lost child had been sent or had in its batch. A child that was started for a retry has no batch. The mark reaches the report's data unchanged. Which batch a test is in is only tested.
 - **A test that's owed a run is in exactly one place,** in line or with one child. One that has passed, used its retries or been abandoned is in none. A retry is only handed to a new child. That it waits for the old child to end, and that no test follows it in the new one, are only tested.
 - **No resource is held by more children than its limit.** A child takes all of a test's resources as it's sent the name, keeps them until it begins another test or ends, and holds no others. Reading the file, finding each test's resources, that waiting counts in no time, and the workers' numbers are only tested.
-- **No worker is left idle while a waiting test could be sent to it,** unless it has given up after three children in a row that began no test, or the run has stopped. Each test that begins brings back at least one such worker. A worker whose child has yet to exit counts as busy. Balance, and that a child is only dismissed for a retry or when it can be sent nothing, are only tested.
+- **No worker is left idle while a waiting test could be sent to it,** unless it has given up, that test is set aside, or the run has stopped. Each test that begins brings back at least one worker that gave up. A worker whose child has yet to exit counts as busy. When a worker gives up, balance, the turns of resources, which test a lone child gets, and that a child is only dismissed for a retry or when it can be sent nothing, are only tested.
 - **No test is left behind.** Unless it's interrupted, or stops after ten lone children in a row began no test, a run only ends when each test has passed, used its retries or been abandoned. So resources can't deadlock it. An abandoned test goes back in line if any test begins afterward.
 - **A command that never begins a test gets a fixed number of tries:** at most three children for each worker and ten more, however long the list is. The pause between lone children, and the message when the run stops, are only tested.
+- **A test that can't begin isn't passed from worker to worker.** Every miss is counted. After three, the test is only sent to a new child, when there's no other child and no test with fewer misses is waiting. Any further miss abandons it, and it stays abandoned until some test begins. None of that depends on the number of workers.
 - **A run takes only so many steps.** It can't start children, send names or record results forever. That each step comes in time, by a timeout if need be, is only tested.
 - **Saving keeps the times of tests that didn't run.** If the new file can be read, it has those just as the old one did, and a file that can't be read isn't replaced. That the new one can be read, the new times themselves, two runs at once and failing disks are only tested.
 

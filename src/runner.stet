@@ -500,6 +500,7 @@ fn Runner.on_exit(edit self, worker: Size, ending: exec.RunResult, now: Monotoni
     }
   }
 
+  // Ending the child changes none of this, and it's much quicker to prove before than after.
   prove @watches[worker].fault is none and @watches[worker].pass is none
   prove every id, before in old @schedule.histories {
     @schedule.histories[id].attempts.size
