@@ -84,7 +84,7 @@ Failed teardowns are listed after the last test, in the order in which the child
 
     2 tests: 2 passed, 0 failed, 0 flaky, 0 unrun; 1 failed teardown
 
-A child that ends after the runner was sent SIGINT, SIGTERM or SIGHUP was cut short, even if the signal reached it too, as when a job is canceled. That end is neither an attempt nor a failed teardown. The same goes for a child whose half second an interrupt cuts short. A child that's killed with no interrupt has crashed.
+An *interrupt* is SIGINT, SIGTERM or SIGHUP. It stops the children, saves the durations, prints the report, and ends the runner by that signal. A child that ends after the runner was sent one was cut short, even if the signal reached it too, as when a job is canceled. That end is neither an attempt nor a failed teardown. The same goes for a child whose half second an interrupt cuts short. A child that's killed with no interrupt has crashed.
 
 ## When the command looks broken
 
