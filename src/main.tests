@@ -110,7 +110,7 @@ fn play_program(program: Str) -> u8 {
   serve_tests(logs_holding: program == "holding") catch _ { 99 }
 }
 
-fn with_suite(tests: [Str], scene: fn()) {
+fn with_suite(tests: [Text], scene: fn()) {
   scenarios.run(main, autostart: false, other_programs: play_program, () => {
     write_file("list", tests.join("\n"))
     scene()
@@ -223,7 +223,7 @@ fn numbered(count: Size, script: Str) -> List<Text> {
 }
 
 test "a broken command isn't started once for every test" {
-  with_suite(numbered(100, "1s pass").map(name => name[..]), () => {
+  with_suite(numbered(100, "1s pass"), () => {
     ran = run_command("-j8 -t list broken")
     expect ran.stderr.count("no such module") == 8 * 3 + 10
     expect ran.stderr.ends_with(
@@ -236,7 +236,7 @@ test "a broken command isn't started once for every test" {
 test "tests that no child will begin don't keep the others from running" {
   jobs = each(1, 2)
   bad = List.filled_by(3 * jobs, at => "bad{at}: unloadable")
-  with_suite(bad.map(name => name[..]) + ["x 1s pass", "y 1s pass", "z 1s pass"], () => {
+  with_suite(bad + ["x 1s pass", "y 1s pass", "z 1s pass"], () => {
     ran = run_command("-j{jobs} --retries 0 -t list suite")
     expect ran.exit_code == 1
       and ran.stdout.contains("3 passed, 0 failed, 0 flaky, {bad.size} unrun")
@@ -246,7 +246,7 @@ test "tests that no child will begin don't keep the others from running" {
 test "broken tests with no saved time don't keep shorter ones from running" {
   run_as_written()
   names = ["slow 0s pass"] + numbered(13, "unloadable") + ["middle 0s pass", "quick 0s pass"]
-  with_suite(names.map(name => name[..]), () => {
+  with_suite(names, () => {
     write_file(
       "test-durations.json",
       `{"milliseconds": {"slow 0s pass": 900, "middle 0s pass": 500, "quick 0s pass": 100}}`,
@@ -259,7 +259,7 @@ test "broken tests with no saved time don't keep shorter ones from running" {
 
 test "a command that only works from its sixth start still runs every test" {
   names = List.filled_by(6, at => "t{at}: 1s pass")
-  with_suite(names.map(name => name[..]), () => {
+  with_suite(names, () => {
     ran = run_command("-j1 --retries 0 -t list late5")
     expect ran.stdout.contains("6 passed, 0 failed, 0 flaky, 0 unrun") and ran.exit_code == 0
   })
@@ -271,7 +271,7 @@ test "the tenth lone child is the last chance" {
     (13, 1, "0 passed, 0 failed, 0 flaky, 12 unrun"),
   )
 
-  with_suite(numbered(12, "0s pass").map(name => name[..]), () => {
+  with_suite(numbered(12, "0s pass"), () => {
     ran = run_command("-j1 -t list late{outage}")
     expect ran.exit_code == exit_code and ran.stdout.ends_with("{counts} (12 bystanders)\n")
     expect ran.stderr.contains("stopped") == (outage == 13)
@@ -279,7 +279,7 @@ test "the tenth lone child is the last chance" {
 }
 
 test "a run that stops fails a test that was owed a retry, and saves its time" {
-  with_suite(numbered(12, "1s fail").map(name => name[..]), () => {
+  with_suite(numbered(12, "1s fail"), () => {
     ran = run_command("-j1 -t list once")
     expect ran.exit_code == 1 and ran.stderr.contains("stopped")
     expect ran.stdout.starts_with("failed  t0: 1s fail\n  attempt 1 failed after 1.004s\n")
@@ -290,7 +290,7 @@ test "a run that stops fails a test that was owed a retry, and saves its time" {
 
 test "there's half a second between lone children, and no other pause" {
   (size, pauses) = each((1, 0), (2, 1), (10, 9), (11, 9))
-  with_suite(numbered(size, "1s pass").map(name => name[..]), () => {
+  with_suite(numbered(size, "1s pass"), () => {
     start = Clock.monotonic()
     expect run_command("-j1 -t list broken").exit_code == 1
     expect (Clock.monotonic() - start).round_down(500ms) == 500ms * pauses
@@ -298,7 +298,7 @@ test "there's half a second between lone children, and no other pause" {
 }
 
 test "an interrupt ends the pause at once, and no other child starts" {
-  with_suite(numbered(12, "1s pass").map(name => name[..]), () => {
+  with_suite(numbered(12, "1s pass"), () => {
     process = start_command("-j1 -t list late99")
     _ = tasks.sleep(300ms)
     expect read_file("starts")?.size == 3 + 1
@@ -332,7 +332,7 @@ test "however a command is broken, it gets a fixed number of tries, and each tes
   }
 
   names = numbered(size, "1s pass")
-  with_suite(names.map(name => name[..]), () => {
+  with_suite(names, () => {
     Exec.register("scripted", script)
     ran = run_command("-j{jobs} --timeout 1s -t list scripted")
     expect ran.stderr.count("before it began") == 3 * min(jobs, size) + min(size, 10)
@@ -346,7 +346,7 @@ test "a test that no child begins is tried four times, however many workers ther
   jobs = each(1, 4, 16)
   run_as_written()
   names = numbered(20, "0s pass") + ["stuck unloadable"]
-  with_suite(names.map(name => name[..]), () => {
+  with_suite(names, () => {
     ran = run_command("-j{jobs} -t list suite")
     expect began().count("stuck") == 4 and not ran.stderr.contains("stopped")
     expect ran.exit_code == 1
@@ -357,7 +357,7 @@ test "a test that no child begins is tried four times, however many workers ther
 test "a worker that gave up comes back while tests are waiting" {
   bad = List.filled_by(5, at => "bad{at}: unloadable")
   good = List.filled_by(10, at => "t{at}: 10s pass")
-  with_suite((bad + good).map(name => name[..]), () => {
+  with_suite(bad + good, () => {
     start = Clock.monotonic()
     expect run_command("-j2 -t list suite").stdout.contains("10 passed, 0 failed, 0 flaky, 5 unrun")
     expect Clock.monotonic() - start < 65s
@@ -757,7 +757,7 @@ test "a test's entry depends on its own behavior alone, whatever runs beside it"
   jobs: FewJobs,
 ) {
   names = names_for(plans)
-  with_suite(names.map(name => name[..]), () => {
+  with_suite(names, () => {
     printed = json.parse(run_command("--json -j{jobs} --timeout 2s -t list suite").stdout)
     expect printed.at("tests").items().count() == plans.size
     for at, (first, second) in plans {
@@ -803,7 +803,7 @@ test "every failed teardown is listed and fails the run, and no test pays for it
   has_retry: Bool,
 ) {
   names = untidy_names_for(plans)
-  with_suite(names.map(name => name[..]), () => {
+  with_suite(names, () => {
     ran = run_command("--json -j{jobs} --retries {Int(has_retry)} --timeout 2s -t list suite")
     printed = json.parse(ran.stdout)
     var has_all_passed = true
@@ -854,7 +854,7 @@ test "whenever a signal comes, each test is printed once, and none passes that w
   delay: Tenths,
 ) {
   names = names_for(plans)
-  with_suite(names.map(name => name[..]), () => {
+  with_suite(names, () => {
     process = start_command("-j{jobs} --timeout 2s -t list suite")
     _ = tasks.sleep(100ms * delay)
     process.signal(:term)
@@ -914,6 +914,7 @@ test "the report is printed even if the durations can't be saved" {
   with_suite(["a 1s pass"], () => {
     ran = run_command("--durations no/folder -t list suite")
     expect ran.exit_code == 3 and ran.stdout.starts_with("passed  a")
+    expect ran.stdout.ends_with("\n\n1 test: 1 passed, 0 failed, 0 flaky, 0 unrun\n")
     expect ran.stderr.starts_with("testdeal: can't save the durations")
   })
 }
@@ -972,7 +973,7 @@ test "whatever fails, crashes or hangs, no limit is passed and no attempt is los
     "t{at}{tags}: 0s {first.word} {second.word} {teardown.word}"
   })
 
-  with_suite(names.map(name => name[..]), () => {
+  with_suite(names, () => {
     write_file("needs", `{"db": {"tests": ["*+db*"]}, "ui": {"limit": 2, "tests": ["*+ui*"]}}`)
     ran = run_command("--json -j3 --timeout 2s --resources needs -t list holding")
     printed = json.parse(ran.stdout)
@@ -1003,7 +1004,7 @@ fn time_with_resources(jobs: Size, needs: Str, groups: [(Str, Size, Size)]) -> D
     }
   }
 
-  with_suite(past.milliseconds.keys().map(name => name[..]), () => {
+  with_suite(past.milliseconds.keys(), () => {
     write_file("test-durations.json", json.encode(past))
     write_file("needs", needs)
     time = time_of("-j{jobs} --resources needs -t list suite")
@@ -1038,7 +1039,7 @@ test "urgent tests that no child will begin don't stop the run before the others
   good = List.filled_by(4, at => "{group}{at}: 1s pass")
   bad = List.filled_by(30, at => "db{at}: unloadable")
   run_as_written()
-  with_suite((good + bad).map(name => name[..]), () => {
+  with_suite(good + bad, () => {
     write_file(
       "needs",
       `{"db": {"tests": ["db*"]}, "ui": {"tests": ["ui*"]}, "all": {"tests": ["db*", "ui*"]}}`,
@@ -1053,7 +1054,7 @@ test "resources take turns even if no test waits for them, and their tests stay 
   bad = List.filled_by(24, at => "db{at}: unloadable")
   names = bad[..18] + ["ui1 0s pass", "ui2 0s pass"] + bad[18..]
   run_as_written()
-  with_suite(names.map(name => name[..]), () => {
+  with_suite(names, () => {
     write_file("needs", "\{\"db\": \{\"limit\": {limit}, \"tests\": [\"db*\"]}}")
     ran = run_command("-j{jobs} --resources needs -t list suite")
     expect ran.stdout.ends_with("2 passed, 0 failed, 0 flaky, 24 unrun (26 bystanders)\n")
@@ -1138,7 +1139,7 @@ data Aftermath { ran: CommandResult, entries: List<Text>, began: Text, saved: Te
 
 fn aftermath_of(names: [Text], arguments: Str) -> Aftermath {
   var aftermath: Aftermath? = none
-  with_suite(names.map(name => name[..]), () => {
+  with_suite(names, () => {
     ran = run_command(arguments)
     parts = ran.stdout.replace("\n ", "\t").lines().map(part => copy part)
     aftermath = Aftermath {
@@ -1169,4 +1170,121 @@ test "--live shows an abandoned test once, whether or not it gets to run after a
   names = numbered(12, "1s fail pass")
   arguments = "-j1 -t list {each("late5", "once", "broken")}"
   expect aftermath_of(names, "--live {arguments}") == aftermath_of(names, arguments)
+}
+
+test "names are trimmed, blank lines are skipped, and a repeated name runs once" {
+  with_suite([], () => {
+    ran = run_command(
+      "-j2 -t - suite",
+      input: "  b 0s pass \r\n\n\ta 0s pass\nb 0s pass\n \n#c 0s pass",
+    )
+    expect ran.exit_code == 0 and began().words().count() == 3
+    expect ran.stdout.lines().map(line => line.cut_text("  (").0) == [
+      "passed  b 0s pass",
+      "passed  a 0s pass",
+      "passed  #c 0s pass",
+      "",
+      "3 tests: 3 passed, 0 failed, 0 flaky, 0 unrun",
+    ]
+  })
+}
+
+test "each retry has a new child, and only a test that passes first time has no output kept" {
+  run_as_written()
+  with_suite(["a 1s pass", "b 1s fail fail pass", "c 1s fail fail fail"], () => {
+    ran = run_command("-j1 --retries 2 --json -t list suite")
+    expect ran.exit_code == 1 and began() == "a1 b2 b1 b1 c1 c1 c1"
+    expect ran.stdout
+      == [
+        `{"tests":[{"name":"a 1s pass","verdict":"passed","bystander":false,"attempts":[`,
+        `{"outcome":"passed","milliseconds":1004,"output":""}]},`,
+        `{"name":"b 1s fail fail pass","verdict":"flaky","bystander":false,"attempts":[`,
+        `{"outcome":"failed","milliseconds":1004,"output":"try 1\n"},`,
+        `{"outcome":"failed","milliseconds":1004,"output":"try 2\n"},`,
+        `{"outcome":"passed","milliseconds":1004,"output":"try 3\n"}]},`,
+        `{"name":"c 1s fail fail fail","verdict":"failed","bystander":false,"attempts":[`,
+        `{"outcome":"failed","milliseconds":1004,"output":"try 1\n"},`,
+        `{"outcome":"failed","milliseconds":1004,"output":"try 2\n"},`,
+        `{"outcome":"failed","milliseconds":1004,"output":"try 3\n"}]}]}`,
+        "\n",
+      ].join("")
+  })
+}
+
+test "a fail overrules a pass even once the next test has been sent" {
+  run_as_written()
+  with_suite(["a", "b"], () => {
+    Exec.register("scripted", Script {
+      steps: [
+        :stdout("##testdeal start a\n##testdeal pass a\n"),
+        :read_until("b\n"),
+        :stdout("oops\n##testdeal fail a\n##testdeal start b\n...##testdeal pass b\n"),
+        :read_to_end,
+      ],
+    })
+
+    expect run_command("-j1 --retries 0 -t list scripted") == CommandResult {
+      exit_code: 1,
+      stdout: """
+        failed  a
+          attempt 1 failed after 4ms
+            | ##testdeal pass a
+            | oops
+        passed  b  (0s)
+
+        2 tests: 1 passed, 1 failed, 0 flaky, 0 unrun
+
+        """,
+    }
+  })
+}
+
+test "messages may come on standard error, and a fail may follow other text on its line" {
+  run_as_written()
+  said = "##testdeal start a\npassed  x  (0s)\n\tat line 3\ngot 4##testdeal fail a\n"
+  with_script(Script { steps: [:stderr(said), :read_to_end] }, ran => {
+    expect ran.exit_code == 1 and ran.stdout == """
+      failed  a
+        attempt 1 failed after 0s
+          | passed  x  (0s)
+          |     at line 3
+          | got 4
+
+      1 test: 0 passed, 1 failed, 0 flaky, 0 unrun
+
+      """
+  })
+}
+
+test "a pass with no start before it leaves the test an unrun bystander" {
+  with_script(Script { steps: [:stdout("##testdeal pass a\n"), :read_to_end] }, ran => {
+    expect ran.exit_code == 1 and ran.stderr.contains("out of turn")
+    expect ran.stdout
+      == "unrun   a  [bystander]\n\n1 test: 0 passed, 0 failed, 0 flaky, 1 unrun (1 bystander)\n"
+  })
+}
+
+test "a new test is expected to take the median of the listed tests, and not of all that are saved" {
+  with_suite(["short", "new1", "middle", "new2", "long"].map(name => "{name} 0s pass"), () => {
+    write_file(
+      "times",
+      """
+        \{"milliseconds": \{"short 0s pass": 100, "long 0s pass": 9000, "middle 0s pass": 400,
+          "gone1": 20000, "gone2": 30000, "gone3": 40000}}
+        """,
+    )
+    ran = run_command("-j1 --live --durations times -t list suite")
+    expect ran.exit_code == 0
+    expect ran.stdout.lines()[..5].map(line => line.words().list()[1]).join(" ")
+      == "long new1 middle new2 short"
+  })
+}
+
+test "a durations file that was cut short is refused before any test runs" {
+  with_suite(["a 1s pass"], () => {
+    write_file("test-durations.json", `{"milliseconds": {"a": 12`)
+    ran = run_command("-t list suite")
+    expect ran.exit_code == 2 and ran.stdout == "" and began() == ""
+    expect ran.stderr.starts_with("testdeal: can't read the durations")
+  })
 }
