@@ -10,6 +10,9 @@ pub type TestId = Size
 // is set aside for a lone child, since each try may cost a whole timeout.
 const max_misses = 3
 
+// The claims have their own copy of that limit, so that a slip in it fails a proof.
+spec fn misses_before_lone_child() -> Int { 3 }
+
 data Batch { tests: Deque<TestId> = Deque(), expected_time: Duration = 0s }
 
 // A test that may have to wait for a resource is in no batch, since there's no telling which worker
@@ -70,7 +73,7 @@ spec fn are_sorted_by_misses(
 ) -> Bool {
   opaque
   every id: Int {
-    if (misses.get(id) else 0) >= 3 {
+    if (misses.get(id) else 0) >= misses_before_lone_child() {
       copies_in(batches, id) + copies_queued(queues, id) + postponed.count(each => each == id) == 0
     } else {
       set_aside.count(each => each == id) == 0
@@ -99,6 +102,10 @@ pub spec fn Backlog.copies(self, id: Int) -> Int {
 }
 
 pub fn Backlog.misses_of(self, id: Int) -> Int { @misses.get(id) else 0 }
+
+pub spec fn Backlog.has_three_misses(self, id: Int) -> Bool {
+  @misses_of(id) >= misses_before_lone_child()
+}
 
 pub fn Backlog.needs_lone_child(self, id: Int) -> Bool { @misses_of(id) >= max_misses }
 

@@ -20,7 +20,6 @@ pub type History {
   pub readonly name: Text,
   pub readonly attempts: List<Attempt> = [],
   pub readonly is_bystander: Bool = false,  // Its batch lost a child before this test had begun.
-  pub readonly is_abandoned: Bool = false,  // No child would begin it, even with no other running.
 }
   // Nothing follows a pass.
   claim every at in 0..@attempts.size - 1 { @attempts[at].outcome is not :passed }
@@ -56,10 +55,6 @@ pub fn History.note_lost_child(edit self) {
   if not @has_run() { @is_bystander = true }
 }
 
-pub fn History.abandon(edit self) { @is_abandoned = true }
-
-pub fn History.take_back(edit self) { @is_abandoned = false }
-
 pub fn History.verdict(self) -> Verdict {
   spec ever_passed = @attempts.any(attempt => attempt.outcome is :passed)
   spec ever_failed = @attempts.any(attempt => attempt.outcome is not :passed)
@@ -89,8 +84,9 @@ pub data FailedTeardown {
 }
 
 pub data Run {
-  histories: List<History>,                     // By test.
+  histories: List<History>,  // By test.
   failed_teardowns: List<FailedTeardown> = [],  // In the order in which the children ended.
+  abandoned: List<Size> = [],  // The tests that no child would begin, even with no other running.
 }
 
 pub fn Run.is_success(self) -> Bool {

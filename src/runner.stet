@@ -13,7 +13,8 @@ import ./printer
 import ./progress { Message, Transcript }
 import ./report
 import ./results { Attempt, FailedTeardown, History, Outcome, Run }
-import ./schedule { Schedule, has_ten_abandoned, is_owed_a_run, max_lone_false_starts }
+import ./schedule { Schedule }
+import ./starts { lone_children_in_a_row, max_abandoned }
 
 // How long a child has between SIGTERM and SIGKILL, to clean up or to print where it's stuck.
 const grace = 2s
@@ -106,8 +107,9 @@ pub fn run(
   // Unless it's canceled, it goes on until each test has passed, used its retries or been
   // abandoned, or ten lone children in a row have begun none.
   claim if not Interrupts.have_come returned true {
-    has_ten_abandoned(result.histories)
-      or every history in result.histories { not is_owed_a_run(history, (old schedule).retries) }
+    result.abandoned.size == lone_children_in_a_row() or every id, history in result.histories {
+      not history.is_due((old schedule).retries) or result.abandoned.has(id)
+    }
   }
 
   // No failed teardown is dropped on the way out.
@@ -156,8 +158,8 @@ pub fn run(
     if runner.schedule.is_between_lone_children() { runner.pause() }
   }
 
-  if runner.schedule.has_stopped() {
-    warn("stopped, since {max_lone_false_starts} lone children in a row began no test", "")
+  if runner.schedule.starts.has_stopped() {
+    warn("stopped, since {max_abandoned} lone children in a row began no test", "")
   }
 
   runner.stop_all()
@@ -166,7 +168,11 @@ pub fn run(
     show_unfinished(runner.schedule)
   }
 
-  Run { histories: runner.schedule.histories, failed_teardowns: runner.failed_teardowns }
+  Run {
+    histories: runner.schedule.histories,
+    failed_teardowns: runner.failed_teardowns,
+    abandoned: runner.schedule.starts.abandoned,
+  }
 }
 
 proof fn none_is_done_at_first(schedule: Schedule) {
@@ -243,6 +249,7 @@ fn show(_id: TestId, history: History) { printer.print(report.entry_text(history
 // A test that's cut short here has done nothing wrong, so no attempt is recorded for it.
 fn Runner.stop_all(edit self) {
   claim if not old @schedule.has_children() { @schedule.histories == old @schedule.histories }
+  claim @schedule.starts == old @schedule.starts
 
   @children.stop_all()
   for worker in 0..@watches.size {

@@ -5,17 +5,7 @@ import ./backlog { Backlog, TestId }
 import ./holdings { Holdings, unheld_resource_is_free }
 import ./resources { Needs, Resource }
 import ./results { Attempt, History }
-
-// A false start is a child that ends without beginning any test. It costs no test a retry, so only
-// the limits here keep a broken command from being started forever.
-const max_false_starts = 3
-
-// A false start may be the fault of the command, of one test, or of too many children at once. So
-// once every worker has given up, this one tries each remaining test, with no other child running.
-const last_resort = 0
-
-// After this many of those lone children in a row, the command is taken to be broken.
-pub const max_lone_false_starts = 10
+import ./starts { Starts, false_starts_per_worker, lone_children_in_a_row, lone_worker }
 
 pub data Test { name: Text, expected_time: Duration }
 
@@ -44,23 +34,21 @@ pub type Schedule {
   pub readonly done: List<TestId> = [],
   backlog: Backlog,
   holdings: Holdings,
+  pub readonly starts: Starts,
   workers: List<Worker>,
-  false_starts_in_a_row: List<Size>,  // By worker.
-  lone_false_starts: Size = 0,        // Since a test last began.
 }
-  claim @false_starts_in_a_row.size == @backlog.batch_count() == @workers.size
+  claim @starts.worker_count() == @backlog.batch_count() == @workers.size
   claim every worker in @workers {
     worker.unconfirmed is none or worker.child is :offered(_) | :ready | :spent | :leaving
   }
   claim every worker in @workers { worker.to_retry.is_empty() or worker.child is not :absent }
   claim every worker in @workers { not worker.has_failure or worker.child is not :absent }
   claim not @workers.is_empty()
-  claim every count in @false_starts_in_a_row { count <= max_false_starts }
-  // A test that's owed a run is in exactly one place, in line or with a child. Any other is in
-  // none.
+  // A test that's owed a run is in exactly one place: in line, with a child, or abandoned. Any
+  // other is in none.
   claim every id: Int {
-    @backlog.copies(id) + holders(@workers, id)
-      == Int(0 <= id < @histories.size and is_owed_a_run(@histories[id], @retries))
+    @backlog.copies(id) + holders(@workers, id) + @starts.abandoned.count(each => each == id)
+      == Int(0 <= id < @histories.size and @histories[id].is_due(@retries))
   }
   claim every history in @histories { history.attempts.size <= 1 + @retries }
   claim every id: Int {
@@ -68,39 +56,28 @@ pub type Schedule {
       == Int(0 <= id < @histories.size and not @histories[id].is_due(@retries))
   }
   claim every method { @keeps_done_tests(old self) }
-  // A worker that has given up only has a child as the last resort, and then no other has one. So a
-  // test is never abandoned for lack of something that other children held.
-  claim every worker in 0..@workers.size {
-    if @false_starts_in_a_row[worker] == max_false_starts
-        and @workers[worker].child is not :absent {
-      worker == last_resort
-        and @workers[worker].child is :starting(_)
-        and every count in @false_starts_in_a_row { count == max_false_starts }
+  // A worker that has given up only ever has a lone child, and then no other has a child. So a test
+  // is never abandoned for lack of something that other children held.
+  claim every at, worker in @workers {
+    if @starts.has_given_up(at) and worker.child is not :absent {
+      @starts.have_all_given_up and at == lone_worker and worker.child is :starting(_)
     }
   }
   // A test that's been missed three times is only ever with a lone child until it begins.
-  claim every at, worker in @workers {
-    if worker.child is :starting(id) | :offered(id) and @backlog.misses_of(id) >= 3 {
-      @false_starts_in_a_row[at] == max_false_starts
+  claim every worker in @workers {
+    if worker.child is :starting(id) | :offered(id) and @backlog.has_three_misses(id) {
+      @starts.have_all_given_up
     }
   }
   // If only such tests are left, it's the lone children's turn.
-  claim if is_time_for_set_aside(@backlog, @workers) {
-    every count in @false_starts_in_a_row { count == max_false_starts }
-  }
+  claim if is_time_for_set_aside(@backlog, @workers) { @starts.have_all_given_up }
   claim every method except [end_child] {
     every id: Int { @backlog.misses_of(id) == (old @backlog).misses_of(id) }
   }
-  // No test stays abandoned once another has begun, since that shows that the command works.
-  claim every history in @histories {
-    not history.is_abandoned or every count in @false_starts_in_a_row { count == max_false_starts }
-  }
-  claim every history in @histories { not history.is_abandoned or history.is_due(@retries) }
-  claim @lone_false_starts == @histories.count(history => history.is_abandoned)
   // Once the run has stopped, there's no child.
-  claim @lone_false_starts < max_lone_false_starts
-    or (@lone_false_starts == max_lone_false_starts
-      and every worker in @workers { worker.child is :absent })
+  claim if @has_ten_abandoned() {
+    every worker in @workers { worker.child is :absent }
+  }
   claim @holdings.worker_count() == @workers.size
   // A child holds all that its tests need, and a worker with no child holds nothing.
   claim every at, worker in @workers {
@@ -113,6 +90,7 @@ pub type Schedule {
     }
   }
   claim every method { identical(@backlog.needs, old @backlog.needs) }
+  claim every method except [begin, end_child] { @starts == old @starts }
   // A test's result frees nothing, since its fixtures may still be up.
   claim every method except [next_order, begin, end_child] { @holdings == old @holdings }
   // No test is ever added, dropped or renamed.
@@ -149,8 +127,7 @@ pub spec fn Schedule.distance_to_end(self) -> (Int, Int, Int) {
   (
     @histories.sum(history => chances_left(history, @retries))
       + @workers.count(worker => not has_open_test(worker)),
-    @false_starts_in_a_row.sum(count => max_false_starts - count)
-      + @histories.count(history => not history.is_abandoned),
+    @starts.left_in_all(),
     @workers.sum(worker => steps_left(worker.child)),
   )
 }
@@ -174,17 +151,15 @@ spec fn steps_left(child: ChildState) -> Int {
   }
 }
 
-// How many more children the worker may start, if no test begins. However long the list is, that's
-// three for each worker, and ten more for the first.
+// How many more children the worker may start, if no test begins.
 spec fn Schedule.starts_left(self, worker: Size) -> Int {
-  3
-    - @false_starts_in_a_row[worker]
-    - Int(@workers[worker].child is :starting(_))
-    + if worker == 0 { 10 - @histories.count(history => history.is_abandoned) } else { 0 }
+  @starts.left_for(worker) - Int(@workers[worker].child is :starting(_))
 }
 
-pub spec fn is_owed_a_run(history: History, retries: Size) -> Bool {
-  history.is_due(retries) and not history.is_abandoned
+// Each lone child that begins no test abandons one, until a test begins. So this means that ten in
+// a row have begun none.
+pub spec fn Schedule.has_ten_abandoned(self) -> Bool {
+  @starts.abandoned.size == lone_children_in_a_row()
 }
 
 spec fn holders(workers: [Worker], id: Int) -> Int {
@@ -218,21 +193,22 @@ pub fn Schedule.new(
   claim identical(result.backlog.needs, old needs)
   claim result.retries == retries and result.histories.size == tests.size
   claim every id, history in result.histories {
-    history.name == tests[id].name
-      and history.attempts.is_empty()
-      and not history.is_bystander
-      and not history.is_abandoned
+    history.name == tests[id].name and history.attempts.is_empty() and not history.is_bystander
   }
 
-  claim every worker in 0..worker_count { result.starts_left(worker) == 3 + 10 * Int(worker == 0) }
+  claim result.starts.abandoned.is_empty()
+  claim every worker in 0..worker_count {
+    result.starts_left(worker)
+      == false_starts_per_worker() + lone_children_in_a_row() * Int(worker == 0)
+  }
 
   Schedule {
     histories: tests.map(listed => History(listed.name)),
     retries,
     backlog: Backlog.deal(tests.map(listed => listed.expected_time), worker_count, needs),
     holdings: Holdings(worker_count),
+    starts: Starts(worker_count),
     workers: List.filled(worker_count, Worker {}),
-    false_starts_in_a_row: List.filled(worker_count, 0),
   }
 }
 
@@ -255,28 +231,11 @@ pub fn Schedule.is_with(self, worker: Size, name: [u8]) -> Bool {
 // Whether an attempt in the worker's present child has ended without a pass.
 pub fn Schedule.has_failure(self, worker: Size) -> Bool { @workers[worker].has_failure }
 
-pub fn Schedule.has_given_up(self, worker: Size) -> Bool {
-  @false_starts_in_a_row[worker] >= max_false_starts
-}
-
-// Whether the command looks so broken that no more children will be started.
-pub fn Schedule.has_stopped(self) -> Bool {
-  claim result == has_ten_abandoned(@histories)
-
-  @lone_false_starts == max_lone_false_starts
-}
-
-// Each lone child that begins no test abandons one, until a test begins. So this means that ten in
-// a row have begun none.
-pub spec fn has_ten_abandoned(histories: [History]) -> Bool {
-  histories.count(history => history.is_abandoned) == 10
-}
-
 // Whether a lone child has ended without beginning its test, and another is about to start.
 pub fn Schedule.is_between_lone_children(self) -> Bool {
-  @lone_false_starts > 0
-    and @child_of(last_resort) is :absent
-    and not @has_stopped()
+  not @starts.abandoned.is_empty()
+    and @child_of(lone_worker) is :absent
+    and not @starts.has_stopped()
     and @has_free_test()
 }
 
@@ -284,26 +243,16 @@ pub fn Schedule.is_between_lone_children(self) -> Bool {
 pub fn Schedule.has_free_test(self) -> Bool {
   claim result or every worker in 0..@worker_count() { @is_occupied(worker) }
 
-  @backlog.has_free_test(@holdings) or (@backlog.has_set_aside() and @have_all_given_up())
-}
-
-fn Schedule.have_all_given_up(self) -> Bool {
-  @false_starts_in_a_row.all(count => count >= max_false_starts)
-}
-
-fn Schedule.may_start_child(self, worker: Size) -> Bool {
-  not @has_given_up(worker)
-    or (worker == last_resort and @have_all_given_up() and not @has_stopped())
+  @backlog.has_free_test(@holdings) or (@backlog.has_set_aside() and @starts.have_all_given_up)
 }
 
 // Whether the worker has a child, or a reason to have none.
 pub spec fn Schedule.is_occupied(self, worker: Size) -> Bool {
   @workers[worker].child is not :absent
     or (@backlog.has_nothing_for(worker, @holdings)
-      and not (@backlog.has_set_aside() and @have_all_given_up()))
-    or (@false_starts_in_a_row[worker] == 3
-      and (worker > 0 or any count in @false_starts_in_a_row { count < 3 }))
-    or has_ten_abandoned(@histories)
+      and not (@backlog.has_set_aside() and @starts.have_all_given_up))
+    or (if @starts.have_all_given_up { worker > 0 } else { @starts.has_used_its_starts(worker) })
+    or @has_ten_abandoned()
 }
 
 pub fn Schedule.has_children(self) -> Bool {
@@ -311,8 +260,9 @@ pub fn Schedule.has_children(self) -> Bool {
 
   // If every worker has asked for work and none has a child, only a stop leaves tests behind.
   claim if not result and every worker in 0..@worker_count() { @is_occupied(worker) } {
-    has_ten_abandoned(@histories)
-      or every history in @histories { not is_owed_a_run(history, @retries) }
+    @has_ten_abandoned() or every id, history in @histories {
+      not history.is_due(@retries) or @starts.abandoned.has(id)
+    }
   }
 
   // There's no deadlock, since only a child can hold a resource.
@@ -358,9 +308,9 @@ pub fn Schedule.next_order(edit self, worker: Size) -> Order? {
 
   // After three misses, a test only goes to a new child, with no other running, and when no test
   // with fewer misses is waiting.
-  claim if result is some(:start_child(id) | :send(id)) and @backlog.misses_of(id) >= 3 {
+  claim if result is some(:start_child(id) | :send(id)) and @backlog.has_three_misses(id) {
     (every each in 0..@worker_count() { old @child_of(each) is :absent }) and every other: Int {
-      @backlog.copies(other) == 0 or @backlog.misses_of(other) >= 3
+      @backlog.copies(other) == 0 or @backlog.has_three_misses(other)
     }
   }
 
@@ -373,8 +323,10 @@ pub fn Schedule.next_order(edit self, worker: Size) -> Order? {
 
   // A worker is only left with no child if it has given up, or no waiting test could be sent to it.
   claim @child_of(worker) is not :ready | :spent
-  claim if @child_of(worker) is :absent and @false_starts_in_a_row[worker] < 3 {
-    @backlog.has_nothing_for(worker, @holdings)
+  claim if @child_of(worker) is :absent {
+    @starts.have_all_given_up
+      or @starts.has_used_its_starts(worker)
+      or @backlog.has_nothing_for(worker, @holdings)
   }
 
   claim @is_occupied(worker)
@@ -388,15 +340,15 @@ pub fn Schedule.next_order(edit self, worker: Size) -> Order? {
 
   match @child_of(worker) {
     :absent => {
-      if not @may_start_child(worker) { return none }
-      id = try if @has_given_up(worker) {
+      if not @starts.may_start_child(worker) { return none }
+      id = try if @starts.have_all_given_up {
         prove every each in @workers { each.child is :absent }
         prove every resource: Resource { not @holdings.is_full(resource) } by {
           unheld_resource_is_free(@holdings, resource)
         }
 
         // Broken tests tend to be together in line, so every second one comes from the far end.
-        is_even_child = @lone_false_starts % 2 == 1
+        is_even_child = @starts.abandoned.size % 2 == 1
         @backlog.take_for_lone_child(worker, @holdings, prefers_shortest: is_even_child)
       } else {
         @backlog.take_for(worker, @holdings)
@@ -427,9 +379,8 @@ pub fn Schedule.next_order(edit self, worker: Size) -> Order? {
 // The worker's child says that it has begun the test that it was sent.
 pub fn Schedule.begin(edit self, worker: Size) {
   require @open_test(worker) is none
-  claim has_same_attempts(@histories, old @histories) and @retries == old @retries
-  claim every id, before in old @histories { @histories[id].is_bystander == before.is_bystander }
-  claim every history in @histories { not history.is_abandoned }
+  claim @histories == old @histories and @retries == old @retries
+  claim @starts.abandoned.is_empty()
 
   // The child now holds just what this test needs.
   claim every each in 0..@worker_count() {
@@ -444,50 +395,17 @@ pub fn Schedule.begin(edit self, worker: Size) {
   }
 
   // So long as tests keep beginning, workers that have given up keep being tried again.
-  claim if any other in 0..@worker_count() { old @has_given_up(other) } {
-    any other in 0..@worker_count() { old @has_given_up(other) and not @has_given_up(other) }
+  claim if any other in 0..@worker_count() { old @starts.has_given_up(other) } {
+    any other in 0..@worker_count() {
+      old @starts.has_given_up(other) and not @starts.has_given_up(other)
+    }
   }
 
   :starting(id) | :offered(id) = @child_of(worker) else panic("a test was sent")
-  is_last_resort = @has_given_up(worker)
   @workers[worker].child = :running(id)
   @holdings.keep_only(worker, @backlog.needs.of(id))  // The last test's fixtures are down by now.
   @backlog.forget_false_starts()
-  if is_last_resort {
-    // The command works after all, so the other workers and the abandoned tests come back too.
-    @false_starts_in_a_row = List.filled(@workers.size, 0)
-    @lone_false_starts = 0
-    take_back_abandoned(edit @histories, edit @backlog)
-  } else {
-    @false_starts_in_a_row[worker] = 0
-
-    // There may be no room for more children, so just one worker comes back, for one try. If its
-    // test begins, that brings back the next.
-    if @false_starts_in_a_row.find(max_false_starts) is some(idle) {
-      @false_starts_in_a_row[idle] -= 1
-    }
-  }
-}
-
-fn take_back_abandoned(edit histories: [History], edit waiting: Backlog) {
-  claim has_same_attempts(histories, old histories)
-  claim every id, before in old histories {
-    not histories[id].is_abandoned and histories[id].is_bystander == before.is_bystander
-  }
-
-  claim waiting.batch_count() == old waiting.batch_count()
-  claim every id: Int {
-    waiting.copies(id)
-      == (old waiting).copies(id)
-        + Int(0 <= id < histories.size and (old histories)[id].is_abandoned)
-  }
-
-  for id in 0..histories.size {
-    if histories[id].is_abandoned {
-      histories[id].take_back()
-      waiting.postpone(id)
-    }
-  }
+  for taken_back in @starts.note_test_begun(worker) { @backlog.postpone(taken_back) }
 }
 
 // The running test seems to have passed. Its child can be given its next order, but the test stays
@@ -516,7 +434,6 @@ pub fn Schedule.finish(edit self, worker: Size, take attempt: Attempt) {
   claim every other, before in old @histories {
     @histories[other].name == before.name
       and @histories[other].is_bystander == before.is_bystander
-      and @histories[other].is_abandoned == before.is_abandoned
       and if old @open_test(worker) == other {
         @histories[other].attempts == before.attempts + [old attempt]
       } else {
@@ -565,10 +482,12 @@ pub fn Schedule.end_child(edit self, worker: Size) {
 
   // No test is abandoned for another's false start, so by Schedule's claim every other that was
   // owed a run is still in one place.
-  claim every id, before in old @histories {
-    @histories[id].is_abandoned
-      == (before.is_abandoned or old (@child_of(worker) == :starting(id) and @has_given_up(worker)))
-  }
+  claim @starts.abandoned
+    == if old @child_of(worker) is :starting(id) and old @starts.have_all_given_up {
+      old @starts.abandoned + [id]
+    } else {
+      old @starts.abandoned
+    }
 
   // Every miss is counted. However many workers there are, any after the third abandons the test,
   // and so is its last unless some test begins.
@@ -578,8 +497,9 @@ pub fn Schedule.end_child(edit self, worker: Size) {
         + Int(old (@child_of(worker) is :starting(sent) | :offered(sent) and sent == id))
   }
 
-  claim if old @child_of(worker) is :starting(id) | :offered(id) and @backlog.misses_of(id) > 3 {
-    @histories[id].is_abandoned
+  claim if old @child_of(worker) is :starting(id) | :offered(id)
+      and (old @backlog).has_three_misses(id) {
+    @starts.abandoned.has(id)
   }
 
   // The new bystanders are exactly the tests that were counting on this child, and hadn't begun.
@@ -606,16 +526,14 @@ pub fn Schedule.end_child(edit self, worker: Size) {
 
   match @child_of(worker) {
     :starting(id) => {
-      is_lone_child = @has_given_up(worker)
       @backlog.note_miss(id)
       @backlog.note_false_start(id)
-      if is_lone_child {
-        @histories[id].abandon()
-        @lone_false_starts += 1
+      if @starts.have_all_given_up {
+        @starts.abandon(id)
       } else {
         // This test may be what keeps a child from starting, so it mustn't block the others.
         @backlog.postpone(id)
-        @false_starts_in_a_row[worker] += 1
+        @starts.note_false_start(worker)
       }
 
       if not @histories[id].has_run() {
@@ -657,15 +575,7 @@ pub fn Schedule.end_child(edit self, worker: Size) {
   @holdings.release_all(worker)
 
   // If all that's left is for lone children, the workers have nothing more to try.
-  if is_time_for_set_aside(@backlog, @workers) { give_up_all(edit @false_starts_in_a_row) }
-}
-
-fn give_up_all(edit false_starts: List<Size>) {
-  claim false_starts.size == old false_starts.size
-  claim every count in false_starts { count == max_false_starts }
-  claim false_starts.sum(count => max_false_starts - count) == 0
-
-  for edit count in false_starts { count = max_false_starts }
+  if is_time_for_set_aside(@backlog, @workers) { @starts.give_up_all() }
 }
 
 fn is_time_for_set_aside(waiting: Backlog, workers: [Worker]) -> Bool {
@@ -692,7 +602,6 @@ spec fn has_same_attempts(after: [History], before: [History]) -> Bool {
 
 fn mark_bystanders(edit histories: [History], batch: Deque<TestId>) {
   claim has_same_attempts(histories, old histories)
-  claim every id, history in histories { history.is_abandoned == (old histories)[id].is_abandoned }
   claim every id, before in old histories {
     histories[id].is_bystander
       == (before.is_bystander or (before.attempts.is_empty() and batch.any(each => each == id)))

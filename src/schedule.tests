@@ -72,10 +72,10 @@ test "once all workers have given up, one tries each test, and a test that begin
   expect schedule.next_order(1) is none and schedule.next_order(0) == :start_child(6)
   schedule.end_child(0)
   expect schedule.next_order(0) == :start_child(7) and schedule.next_order(1) is none
-  expect schedule.histories.filter(history => history.is_abandoned).map(each => each.name) == ["t6"]
+  expect schedule.starts.abandoned == [6]
   schedule.begin(0)
   expect schedule.next_order(1) == :start_child(0)
-  expect not schedule.histories.any(history => history.is_abandoned)
+  expect schedule.starts.abandoned.is_empty()
 }
 
 fn Schedule.start_in_vain(edit self, times: Size) {
@@ -92,9 +92,9 @@ test "the run stops after ten lone children in a row, and a test that begins res
   schedule.play(0, :crashed)
   schedule.end_child(0)
   schedule.start_in_vain(3 + 9)
-  expect not schedule.has_stopped()
+  expect not schedule.starts.has_stopped()
   schedule.start_in_vain(1)
-  expect schedule.has_stopped() and schedule.next_order(0) is none
+  expect schedule.starts.has_stopped() and schedule.next_order(0) is none
 }
 
 test "a test that's set aside gets another lone child only if some test begins" {
@@ -120,7 +120,7 @@ test "a test that's set aside gets another lone child only if some test begins" 
   schedule.end_child(0)
   expect schedule.next_order(0) == :start_child(0)
   schedule.end_child(0)
-  expect schedule.next_order(0) is none and schedule.histories[0].is_abandoned
+  expect schedule.next_order(0) is none and schedule.starts.abandoned == [0]
   expect schedule.histories.map(history => history.verdict()) == [:unrun, :flaky]
 }
 
@@ -423,10 +423,10 @@ fn check_rules(suite: [(u8, Bool)], needs: [List<Resource>], retries: Few, moves
   }
 
   expect referee.children.all(child => child is none)
-  expect referee.schedule.has_stopped() == (referee.lone_false_starts == 10)
+  expect referee.schedule.starts.has_stopped() == (referee.lone_false_starts == 10)
   expect not referee.is_any_waiting() or referee.lone_false_starts == 10
   for id, history in referee.schedule.histories {
-    expect history.is_abandoned == referee.abandoned.has(id)
+    expect referee.schedule.starts.abandoned.has(id) == referee.abandoned.has(id)
     expect history.is_bystander == referee.bystanders.has(id)
   }
 
