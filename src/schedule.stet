@@ -524,31 +524,21 @@ pub fn Schedule.end_child(edit self, worker: Size) {
     if other.child is :starting(id) | :offered(id) { prove holders(@workers, id) <= 1 }
   }
 
-  match @child_of(worker) {
-    :starting(id) => {
-      @backlog.note_miss(id)
-      @backlog.note_false_start(id)
-      if @starts.have_all_given_up {
-        @starts.abandon(id)
-      } else {
-        // This test may be what keeps a child from starting, so it mustn't block the others.
-        @backlog.postpone(id)
-        @starts.note_false_start(worker)
-      }
+  child = @child_of(worker)
+  mark_bystanders(edit @histories, child, @backlog.batch_of(worker))
 
-      if not @histories[id].has_run() {
-        @histories[id].note_lost_child()
-        mark_bystanders(edit @histories, @backlog.batch_of(worker))
-      }
-    }
+  prove every id, before in old @histories {
+    @histories[id].is_bystander
+      == (before.is_bystander or (before.attempts.is_empty() and old @is_counting_on(worker, id)))
+  }
+
+  match child {
+    :starting(id) => count_false_start(edit @starts, edit @backlog, worker, id)
     :offered(id) => {
       @backlog.note_miss(id)
       @backlog.put_first(worker, id)
-      @histories[id].note_lost_child()
-      mark_bystanders(edit @histories, @backlog.batch_of(worker))
     }
-    :ready => mark_bystanders(edit @histories, @backlog.batch_of(worker))
-    :spent | :leaving => {}
+    :ready | :spent | :leaving => {}
     :absent | :running(_) => panic("there is a child, and it has no test running")
   }
 
@@ -556,11 +546,6 @@ pub fn Schedule.end_child(edit self, worker: Size) {
     if @histories[id].is_bystander and not before.is_bystander {
       @backlog.copies(id) >= 1 or old @child_of(worker) == :starting(id)
     }
-  }
-
-  prove every id, before in old @histories {
-    @histories[id].is_bystander
-      == (before.is_bystander or (before.attempts.is_empty() and old @is_counting_on(worker, id)))
   }
 
   prove every at, other in @workers {
@@ -576,6 +561,25 @@ pub fn Schedule.end_child(edit self, worker: Size) {
 
   // If all that's left is for lone children, the workers have nothing more to try.
   if is_time_for_set_aside(@backlog, @workers) { @starts.give_up_all() }
+}
+
+// The worker's new child has ended without beginning this test, which counts against them both.
+fn count_false_start(edit starts: Starts, edit waiting: Backlog, worker: Size, id: TestId) {
+  proved require worker < starts.worker_count() and waiting.copies(id) == 0
+  proved require if starts.have_all_given_up {
+    not starts.has_stopped()
+  } else {
+    not starts.has_given_up(worker)
+  }
+
+  waiting.note_miss(id)
+  waiting.note_false_start(id)
+  if starts.have_all_given_up {
+    starts.abandon(id)
+  } else {
+    waiting.postpone(id)  // It may be what keeps a child from starting, so it mustn't block others.
+    starts.note_false_start(worker)
+  }
 }
 
 fn is_time_for_set_aside(waiting: Backlog, workers: [Worker]) -> Bool {
@@ -600,7 +604,20 @@ spec fn has_same_attempts(after: [History], before: [History]) -> Bool {
   }
 }
 
-fn mark_bystanders(edit histories: [History], batch: Deque<TestId>) {
+// Marks the tests that were counting on a child that has ended in this state.
+fn mark_bystanders(edit histories: [History], child: ChildState, batch: Deque<TestId>) {
+  match child {
+    :starting(sent) if histories[sent].has_run() => {}  // A retry's child has no batch.
+    :starting(sent) | :offered(sent) => {
+      histories[sent].note_lost_child()
+      mark_batch(edit histories, batch)
+    }
+    :ready => mark_batch(edit histories, batch)
+    :absent | :running(_) | :spent | :leaving => {}
+  }
+}
+
+fn mark_batch(edit histories: [History], batch: Deque<TestId>) {
   claim has_same_attempts(histories, old histories)
   claim every id, before in old histories {
     histories[id].is_bystander
