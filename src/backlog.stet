@@ -1,7 +1,16 @@
-// The tests that are waiting: a batch for each worker, and the rule for who gets which test next.
+// The tests that are waiting, and which of them goes next. `take_next` gives that order.
+//
+// A test waits in one of four kinds of place:
+// - A worker's batch. That's where it's dealt, unless it may have to wait for a resource.
+// - A queue, if it may. There's no telling which worker will be able to run such a test, so it
+//   waits with all that need the same resources, to be passed over together.
+// - Among the postponed tests, after a false start.
+// - Among those that are set aside for a lone child, after three misses.
+//
+// All but the last are "in line".
 import ./holdings { Holdings }
 import ./resources { Needs, Resource }
-import ./turns { Trust, Turns }
+import ./turns { FalseStarts, Turns }
 
 // A test's position in the test list.
 pub type TestId = Size
@@ -15,13 +24,10 @@ spec fn misses_before_lone_child() -> Int { 3 }
 
 data Batch { tests: Deque<TestId> = Deque(), expected_time: Duration = 0s }
 
-// A test that may have to wait for a resource is in no batch, since there's no telling which worker
-// will be able to run it. It's in a queue with all that need the same, to be passed over together.
 data Queue { needed: List<Resource>, tests: Deque<TestId> = Deque() }
 
-// Of two tests, the one that's greater in the first field that differs goes first.
+// Of two tests, the one that's greater in the first field that differs is the more urgent.
 data Urgency {
-  trust: Trust,
   // The run takes at least this much longer, for this test or for the queues of one of its
   // resources.
   time_ahead: Duration,
@@ -31,6 +37,12 @@ data Urgency {
 
 Urgency is Ordered
 
+// What decides between the tests at the fronts of the batches and queues.
+data Rank { false_starts: FalseStarts, urgency: Urgency }
+
+// The child that a test is taken for. Lone children are numbered from 1, since a test last began.
+pub type Taker = ordinary_child | lone_child(Size)
+
 pub type Backlog {
   pub readonly needs: Needs,
   expected_times: List<Duration>,  // By test.
@@ -38,10 +50,10 @@ pub type Backlog {
   queues: List<Queue>,
   queued_work: List<Duration>,  // By resource.
   postponed: Deque<TestId> = Deque(),
-  returned: Set<TestId> = Set(),  // Any other test in a batch or a queue has been sent to no child.
-  turns: Turns,
-  misses: Map<Int, Int> = Map(),  // By test.
   set_aside: Deque<TestId> = Deque(),
+  sent_before: Set<TestId> = Set(),  // This only has to be right for those in batches and queues.
+  misses: Map<Int, Int> = Map(),     // By test.
+  turns: Turns,
 }
   claim never_wait(@batches, @needs)
   claim are_sorted_by_needs(@queues, @needs)
@@ -239,57 +251,157 @@ pub fn Backlog.batch_of(self, worker: Size) -> read Deque<TestId> {
   @batches[worker].tests
 }
 
-// Takes the most urgent test whose resources the worker can have, from a queue or a batch.
-// Postponed tests come last.
-pub fn Backlog.take_for(edit self, worker: Size, holdings: Holdings) -> TestId? {
+// Takes the test that goes next. That's the first of these whose resources the worker can have:
+//
+// 1. For every second lone child, the shortest test that no child has been sent.
+// 2. The front of the worker's usual batch, or of a queue if that outranks it. While resources take
+//    turns, the tests whose turn it is come first, even from further back in any batch.
+// 3. The first of the postponed tests.
+// 4. For a lone child, the first of those that are set aside.
+pub fn Backlog.take_next(edit self, worker: Size, holdings: Holdings, taker: Taker) -> TestId? {
   proved require worker < holdings.worker_count() == @batch_count()
+
+  // A lone child has no other beside it, and so can have any resource.
+  proved require taker is :ordinary_child
+    or every resource: Resource { not holdings.is_full(resource) }
   claim every other: Int {
     @copies(other) == (old self).copies(other) - Int(result == other)
   }
 
-  claim @set_aside == old @set_aside
   claim if result is some(id) {
-    not holdings.must_wait(worker, @needs.of(id)) and not @needs_lone_child(id)
+    not holdings.must_wait(worker, @needs.of(id))
   } else {
-    @has_nothing_for(worker, holdings)
+    @has_nothing_for(worker, holdings) and (taker is :ordinary_child or not @has_set_aside())
   }
 
-  (source, place) = @choose_in_batches(worker)
-  rival = @batches[source].tests.get(place)
-  if @choose_queue(worker, holdings, rival) is some(at) { return @take_from_queue(at, 0) }
-  if rival is none { @take_postponed(worker, holdings) } else { @take_from_batch(source, place) }
-}
-
-// Takes a test for a child that has no other beside it, and so can have any resource. The tests
-// that are set aside come after all others.
-pub fn Backlog.take_for_lone_child(
-  edit self,
-  worker: Size,
-  holdings: Holdings,
-  prefers_shortest: Bool,
-) -> TestId? {
-  proved require worker < holdings.worker_count() == @batch_count()
-  proved require every resource: Resource { not holdings.is_full(resource) }
-  claim every other: Int {
-    @copies(other) == (old self).copies(other) - Int(result == other)
-  }
-
-  claim result is not none or (not @has_set_aside() and @has_nothing_for(worker, holdings))
+  // The tests that are set aside only go to lone children, and after all others.
+  claim if taker is :ordinary_child { @set_aside == old @set_aside }
   claim if result is some(id) and @needs_lone_child(id) {
-    every other: Int { @copies(other) == 0 or @needs_lone_child(other) }
+    taker is :lone_child(_) and every other: Int { @copies(other) == 0 or @needs_lone_child(other) }
   }
 
-  if prefers_shortest and @shortest_unsent() is some(id) { return @take_out(id) }
-  @take_for(worker, holdings) else @set_aside.pop_front()
+  // Broken tests tend to be together in line, so every second lone child tries the far end.
+  if taker is :lone_child(number) and number % 2 == 0 and @shortest_unsent() is some(id) {
+    return @take_out(id)
+  }
+
+  (batch, place) = @best_in_batches(worker)
+  rival = @batches[batch].tests.get(place)
+  if @best_queue(worker, holdings, rival) is some(queue) { return @take_from_queue(queue, 0) }
+  if rival is not none { return @take_from_batch(batch, place) }
+
+  if @take_postponed(worker, holdings) is some(id) { return id }
+  if taker is :lone_child(_) { @set_aside.pop_front() } else { none }
 }
 
 // Of the tests whose turn it is, the shortest that no child has been sent, and the last of equals.
 fn Backlog.shortest_unsent(self) -> TestId? {
   waiting = @batches.flat_map(batch => batch.tests.map(id => id))
     + @queues.flat_map(queue => queue.tests.map(id => id))
-  best =
-    try waiting.max_by(id => (@turns.trust(id), not @returned.has(id), -@expected_times[id], id))
-  if @returned.has(best) { none } else { best }
+  best = try waiting.min_by(
+    id => (@turns.false_starts(id), @sent_before.has(id), @expected_times[id], -id)
+  )
+  if @sent_before.has(best) { none } else { best }
+}
+
+// Returns a batch and a place in it. That's the front of the usual batch, unless it's the turn of
+// some other test.
+fn Backlog.best_in_batches(self, worker: Size) -> (Size, Size) {
+  claim result.0 < @batches.size
+  claim result.1 < @batches[result.0].tests.size
+    or every batch in @batches { batch.tests.is_empty() }
+
+  usual = @usual_batch(worker)
+  if not @turns.are_being_taken { return (usual, 0) }
+
+  var chosen = (usual, 0)
+  var fewest = @turns.false_starts(@batches[usual].tests.first() else return chosen)
+  for step in 0..@batches.size {
+    at = (usual + step) % @batches.size
+    for place, id in @batches[at].tests {
+      if @turns.false_starts(id) < fewest {
+        chosen = (at, place)
+        fewest = @turns.false_starts(id)
+      }
+    }
+  }
+
+  chosen
+}
+
+// A worker does its own batch, and then helps with whichever has the most work left. But if there
+// are queues, they may keep any worker from its batch, so the longest test goes first, whoever has
+// it.
+fn Backlog.usual_batch(self, worker: Size) -> Size {
+  claim result < @batches.size
+  claim if @batches[result].tests.is_empty() {
+    every batch in @batches { batch.tests.is_empty() }
+  }
+
+  usual = if @batches[worker].tests.is_empty() { heaviest(@batches) } else { worker }
+  if @queues.is_empty() { return usual }
+  longest = @batches.find_max_by(batch => @next_time(batch)) else panic("there is a worker")
+  if @next_time(@batches[longest]) > @next_time(@batches[usual]) { longest } else { usual }
+}
+
+fn heaviest(batches: [Batch]) -> Size {
+  batches.find_max_by(batch => (not batch.tests.is_empty(), batch.expected_time))
+    else panic("there is a worker")
+}
+
+// Whether the batch has a next test, and how long that should take.
+fn Backlog.next_time(self, batch: Batch) -> (Bool, Duration) {
+  if batch.tests.first() is some(id) { (true, @expected_times[id]) } else { (false, 0s) }
+}
+
+// Of the queues that the worker can take from, the one whose front ranks highest, if that
+// outranks the rival.
+fn Backlog.best_queue(self, worker: Size, holdings: Holdings, rival: TestId?) -> Size? {
+  claim if result is some(at) {
+    at < @queues.size and not holdings.must_wait(worker, @queues[at].needed)
+  } else {
+    rival is not none or every queue in @queues {
+      queue.tests.is_empty() or holdings.must_wait(worker, queue.needed)
+    }
+  }
+
+  var chosen: Size? = none, highest = rival.map(id => @rank(id, []))
+  for at, queue in @queues {
+    invariant chosen is not none
+      or rival is not none
+      or (highest is none and every passed in @queues[..at] {
+        passed.tests.is_empty() or holdings.must_wait(worker, passed.needed)
+      })
+
+    rank = @rank(queue.tests.first() else continue, queue.needed)
+    if highest is some(other) and not rank.outranks(other) { continue }
+    if holdings.can_acquire(worker, queue.needed) {
+      chosen = at
+      highest = rank
+    }
+  }
+
+  chosen
+}
+
+fn Backlog.rank(self, id: TestId, needed: [Resource]) -> Rank {
+  own_time = @expected_times[id]
+  var time_ahead = own_time
+  for resource in needed {
+    time_ahead = max(time_ahead, @queued_work[resource.id] / resource.limit)
+  }
+
+  urgency = Urgency { time_ahead, own_time, resource_count: needed.size }
+  Rank { false_starts: @turns.false_starts(id), urgency }
+}
+
+// The test whose turn it is goes first, and otherwise the more urgent.
+fn Rank.outranks(self, other: Rank) -> Bool {
+  if @false_starts == other.false_starts {
+    @urgency > other.urgency
+  } else {
+    @false_starts < other.false_starts
+  }
 }
 
 fn Backlog.take_out(edit self, id: TestId) -> TestId {
@@ -329,90 +441,6 @@ fn Backlog.take_from_queue(edit self, at: Size, place: Size) -> TestId {
   id
 }
 
-// Returns a batch and a place in it. That's the front of the usual batch, unless it's the turn of
-// some other test.
-fn Backlog.choose_in_batches(self, worker: Size) -> (Size, Size) {
-  claim result.0 < @batches.size
-  claim result.1 < @batches[result.0].tests.size
-    or every batch in @batches { batch.tests.is_empty() }
-
-  usual = @choose_batch(worker)
-  if not @turns.are_being_taken { return (usual, 0) }
-
-  var chosen = (usual, 0)
-  var highest = @turns.trust(@batches[usual].tests.first() else return chosen)
-  for step in 0..@batches.size {
-    at = (usual + step) % @batches.size
-    for place, id in @batches[at].tests {
-      if @turns.trust(id) > highest {
-        chosen = (at, place)
-        highest = @turns.trust(id)
-      }
-    }
-  }
-
-  chosen
-}
-
-// A worker does its own batch, and then helps with whichever has the most work left. But if there
-// are queues, they may keep any worker from its batch, so the longest test goes first, whoever has
-// it.
-fn Backlog.choose_batch(self, worker: Size) -> Size {
-  claim result < @batches.size
-  claim if @batches[result].tests.is_empty() {
-    every batch in @batches { batch.tests.is_empty() }
-  }
-
-  usual = if @batches[worker].tests.is_empty() { heaviest(@batches) } else { worker }
-  if @queues.is_empty() { return usual }
-  longest = @batches.find_max_by(batch => @next_time(batch)) else panic("there is a worker")
-  if @next_time(@batches[longest]) > @next_time(@batches[usual]) { longest } else { usual }
-}
-
-// Whether the batch has a next test, and how long that should take.
-fn Backlog.next_time(self, batch: Batch) -> (Bool, Duration) {
-  if batch.tests.first() is some(id) { (true, @expected_times[id]) } else { (false, 0s) }
-}
-
-// Of the queues that the worker can take from, the most urgent, if that's more so than the rival.
-fn Backlog.choose_queue(self, worker: Size, holdings: Holdings, rival: TestId?) -> Size? {
-  claim if result is some(at) {
-    at < @queues.size and not holdings.must_wait(worker, @queues[at].needed)
-  } else {
-    rival is not none or every queue in @queues {
-      queue.tests.is_empty() or holdings.must_wait(worker, queue.needed)
-    }
-  }
-
-  var chosen: Size? = none, highest = rival.map(id => @urgency(id, []))
-  for at, queue in @queues {
-    invariant chosen is not none
-      or rival is not none
-      or (highest is none and every passed in @queues[..at] {
-        passed.tests.is_empty() or holdings.must_wait(worker, passed.needed)
-      })
-
-    urgency = @urgency(queue.tests.first() else continue, queue.needed)
-    if highest is some(other) and urgency <= other { continue }
-    if holdings.can_acquire(worker, queue.needed) {
-      chosen = at
-      highest = urgency
-    }
-  }
-
-  chosen
-}
-
-fn Backlog.urgency(self, id: TestId, needed: [Resource]) -> Urgency {
-  own_time = @expected_times[id]
-  var time_ahead = own_time
-  for resource in needed {
-    time_ahead = max(time_ahead, @queued_work[resource.id] / resource.limit)
-  }
-
-  Urgency { trust: @turns.trust(id), time_ahead, own_time, resource_count: needed.size }
-}
-
 fn Backlog.take_postponed(edit self, worker: Size, holdings: Holdings) -> TestId? {
   claim identical(self, Backlog { ..old self, postponed: @postponed })
   claim every other: Int {
@@ -432,17 +460,14 @@ fn Backlog.take_postponed(edit self, worker: Size, holdings: Holdings) -> TestId
   none
 }
 
-fn heaviest(batches: [Batch]) -> Size {
-  batches.find_max_by(batch => (not batch.tests.is_empty(), batch.expected_time))
-    else panic("there is a worker")
-}
-
-pub fn Backlog.put_first(edit self, worker: Size, id: TestId) {
+// Puts a test that some child was sent at the front of the worker's batch, or of its queue. After
+// three misses, it goes to the front of those that are set aside instead.
+pub fn Backlog.put_first_or_set_aside(edit self, worker: Size, id: TestId) {
   claim every other: Int {
     @copies(other) == (old self).copies(other) + Int(other == id)
   }
 
-  @returned.add(id)
+  @sent_before.add(id)
   if @needs_lone_child(id) {
     @set_aside.push_front(id)
   } else if may_wait_for(@needs.of(id), @batches.size) {
@@ -455,16 +480,17 @@ pub fn Backlog.put_first(edit self, worker: Size, id: TestId) {
   }
 }
 
-pub fn Backlog.put_each_first(edit self, worker: Size, ids: [TestId]) {
+pub fn Backlog.put_each_first_or_set_aside(edit self, worker: Size, ids: [TestId]) {
   claim every other: Int {
     @copies(other) == (old self).copies(other) + ids.count(each => each == other)
   }
 
-  for id in ids { @put_first(worker, id) }
+  for id in ids { @put_first_or_set_aside(worker, id) }
 }
 
-// Puts the test behind those of every batch.
-pub fn Backlog.postpone(edit self, id: TestId) {
+// Puts the test behind all that are in line, or after three misses, behind those that are set
+// aside.
+pub fn Backlog.postpone_or_set_aside(edit self, id: TestId) {
   claim every other: Int {
     @copies(other) == (old self).copies(other) + Int(other == id)
   }

@@ -1,7 +1,7 @@
 fn Backlog.layout(self) -> Text { "{@batches.map(batch => batch.tests.map(id => id))}" }
 
 fn Backlog.next_for(edit self, worker: Size) -> TestId? {
-  @take_for(worker, Holdings(@batches.size))
+  @take_next(worker, Holdings(@batches.size), :ordinary_child)
 }
 
 test "tests are dealt by time, and not by number" {
@@ -18,7 +18,7 @@ test "a worker finishes its own batch, then helps the heaviest, then takes what 
   var backlog = Backlog.deal([20s, 6s, 5s, 4s, 2s], 3)
   expect backlog.layout() == "[[0], [1, 4], [2, 3]]"
   expect backlog.next_for(0) == 0
-  backlog.postpone(0)
+  backlog.postpone_or_set_aside(0)
   for id in [2, 1, 3, 4, 0] { expect backlog.next_for(0) == id }
   expect backlog.next_for(0) is none
 }
@@ -26,7 +26,7 @@ test "a worker finishes its own batch, then helps the heaviest, then takes what 
 test "a test that's put back counts toward its batch again" {
   var backlog = Backlog.deal([5s, 4s], 3)
   expect backlog.next_for(0) == 0
-  backlog.put_first(0, 0)
+  backlog.put_first_or_set_aside(0, 0)
   expect backlog.next_for(2) == 0
 }
 

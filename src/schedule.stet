@@ -341,32 +341,30 @@ pub fn Schedule.next_order(edit self, worker: Size) -> Order? {
   match @child_of(worker) {
     :absent => {
       if not @starts.may_start_child(worker) { return none }
-      id = try if @starts.have_all_given_up {
-        prove every each in @workers { each.child is :absent }
-        prove every resource: Resource { not @holdings.is_full(resource) } by {
-          unheld_resource_is_free(@holdings, resource)
-        }
-
-        // Broken tests tend to be together in line, so every second one comes from the far end.
-        is_even_child = @starts.abandoned.size % 2 == 1
-        @backlog.take_for_lone_child(worker, @holdings, prefers_shortest: is_even_child)
-      } else {
-        @backlog.take_for(worker, @holdings)
+      prove if @starts.have_all_given_up {
+        every each in @workers { each.child is :absent }
       }
 
+      prove every resource: Resource {
+        if @starts.have_all_given_up { not @holdings.is_full(resource) }
+      } by {
+        unheld_resource_is_free(@holdings, resource)
+      }
+
+      id = try @backlog.take_next(worker, @holdings, @starts.next_child())
       @holdings.acquire(worker, @backlog.needs.of(id))
       @workers[worker].child = :starting(id)
       return :start_child(id)
     }
     :ready if not @workers[worker].to_retry.is_empty() => {}
-    :ready => if @backlog.take_for(worker, @holdings) is some(id) {
+    :ready => if @backlog.take_next(worker, @holdings, :ordinary_child) is some(id) {
       if not @histories[id].has_run() {
         @holdings.acquire(worker, @backlog.needs.of(id))
         @workers[worker].child = :offered(id)
         return :send(id)
       }
 
-      @backlog.put_first(worker, id)  // A retry has to wait for a new child.
+      @backlog.put_first_or_set_aside(worker, id)  // A retry has to wait for a new child.
     }
     :spent => {}
     :starting(_) | :offered(_) | :running(_) | :leaving => return none
@@ -405,7 +403,7 @@ pub fn Schedule.begin(edit self, worker: Size) {
   @workers[worker].child = :running(id)
   @holdings.keep_only(worker, @backlog.needs.of(id))  // The last test's fixtures are down by now.
   @backlog.forget_false_starts()
-  for taken_back in @starts.note_test_begun(worker) { @backlog.postpone(taken_back) }
+  for taken_back in @starts.note_test_begun(worker) { @backlog.postpone_or_set_aside(taken_back) }
 }
 
 // The running test seems to have passed. Its child can be given its next order, but the test stays
@@ -536,7 +534,7 @@ pub fn Schedule.end_child(edit self, worker: Size) {
     :starting(id) => count_false_start(edit @starts, edit @backlog, worker, id)
     :offered(id) => {
       @backlog.note_miss(id)
-      @backlog.put_first(worker, id)
+      @backlog.put_first_or_set_aside(worker, id)
     }
     :ready | :spent | :leaving => {}
     :absent | :running(_) => panic("there is a child, and it has no test running")
@@ -555,7 +553,7 @@ pub fn Schedule.end_child(edit self, worker: Size) {
   }
 
   // A retry goes to the front of the line, so that a long one doesn't hold up the end of the run.
-  @backlog.put_each_first(worker, @workers[worker].to_retry)
+  @backlog.put_each_first_or_set_aside(worker, @workers[worker].to_retry)
   @workers[worker] = Worker {}
   @holdings.release_all(worker)
 
@@ -577,7 +575,8 @@ fn count_false_start(edit starts: Starts, edit waiting: Backlog, worker: Size, i
   if starts.have_all_given_up {
     starts.abandon(id)
   } else {
-    waiting.postpone(id)  // It may be what keeps a child from starting, so it mustn't block others.
+    // This test may be what keeps a child from starting, so it mustn't block the others.
+    waiting.postpone_or_set_aside(id)
     starts.note_false_start(worker)
   }
 }

@@ -10,7 +10,7 @@
 // 3. Once ten tests are abandoned, the run stops.
 //
 // A test that begins shows that the command works, and so undoes the first two.
-import ./backlog { TestId }
+import ./backlog { Taker, TestId }
 
 const max_false_starts = 3
 
@@ -87,6 +87,11 @@ pub fn Starts.may_start_child(self, worker: Size) -> Bool {
   } else {
     not @has_given_up(worker)
   }
+}
+
+// What kind of child a worker would start now.
+pub fn Starts.next_child(self) -> Taker {
+  if @have_all_given_up { :lone_child(@abandoned.size + 1) } else { :ordinary_child }
 }
 
 // The worker's child, which wasn't a lone child, has ended without beginning any test.

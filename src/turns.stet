@@ -3,21 +3,22 @@
 // every start, and stop the run for all the others.
 import ./resources { Needs, Resource }
 
-// Of two tests, it's the turn of the one that's greater in the first field that differs.
-pub data Trust {
-  // This falls with each false start of a test that shares a resource, or also needs none.
-  in_resources: Int = 0,
-  // This only falls if the needs are the same, so a resource that all tests share hides no other.
-  in_needs: Int = 0,
+// The false starts that count against a test, since a test last began. Of two tests, it's the turn
+// of the one that has fewer in the first field that differs.
+pub data FalseStarts {
+  // Those of the tests that share a resource with it, or that need none if it needs none.
+  with_shared_resource: Size = 0,
+  // Those of the tests with the same needs, so that a resource that all tests share hides no other.
+  with_same_needs: Size = 0,
 }
 
-pub Trust is Ordered
+pub FalseStarts is Ordered
 
 // The tests that need the same resources.
-data Group { needed: List<Resource>, trust: Trust = Trust {} }
+data Group { needed: List<Resource>, false_starts: FalseStarts = FalseStarts {} }
 
 pub type Turns {
-  // If not, every test has the same trust.
+  // If not, no test has any false starts against it.
   pub readonly are_being_taken: Bool = false,
   groups: List<Group>,
   group_of: List<Size>,  // By test.
@@ -32,7 +33,7 @@ pub fn Turns.new(test_count: Size, needs: Needs) -> Turns {
   Turns { groups: positions.keys().map(needed => Group { needed }), group_of }
 }
 
-pub fn Turns.trust(self, id: Size) -> Trust { @groups[@group_of[id]].trust }
+pub fn Turns.false_starts(self, id: Size) -> FalseStarts { @groups[@group_of[id]].false_starts }
 
 pub fn Turns.note_false_start(edit self, id: Size) {
   if @groups.size == 1 { return }
@@ -40,10 +41,10 @@ pub fn Turns.note_false_start(edit self, id: Size) {
   suspects = copy @groups[@group_of[id]].needed
   for edit group in @groups {
     if group.needed == suspects {
-      group.trust.in_resources -= 1
-      group.trust.in_needs -= 1
+      group.false_starts.with_shared_resource += 1
+      group.false_starts.with_same_needs += 1
     } else if group.needed.any(resource => suspects.has(resource)) {
-      group.trust.in_resources -= 1
+      group.false_starts.with_shared_resource += 1
     }
   }
 }
@@ -51,5 +52,5 @@ pub fn Turns.note_false_start(edit self, id: Size) {
 pub fn Turns.forget_false_starts(edit self) {
   if not @are_being_taken { return }
   @are_being_taken = false
-  for edit group in @groups { group.trust = Trust {} }
+  for edit group in @groups { group.false_starts = FalseStarts {} }
 }
