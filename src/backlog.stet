@@ -498,6 +498,14 @@ pub fn Backlog.postpone_or_set_aside(edit self, id: TestId) {
   if @needs_lone_child(id) { @set_aside.push_back(id) } else { @postponed.push_back(id) }
 }
 
+pub fn Backlog.postpone_each_or_set_aside(edit self, ids: [TestId]) {
+  claim every other: Int {
+    @copies(other) == (old self).copies(other) + ids.count(each => each == other)
+  }
+
+  for id in ids { @postpone_or_set_aside(id) }
+}
+
 pub fn Backlog.note_miss(edit self, id: TestId) {
   proved require @copies(id) == 0
   claim identical(self, Backlog { ..old self, misses: @misses })

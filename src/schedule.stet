@@ -403,7 +403,8 @@ pub fn Schedule.begin(edit self, worker: Size) {
   @workers[worker].child = :running(id)
   @holdings.keep_only(worker, @backlog.needs.of(id))  // The last test's fixtures are down by now.
   @backlog.forget_false_starts()
-  for taken_back in @starts.note_test_begun(worker) { @backlog.postpone_or_set_aside(taken_back) }
+  taken_back = @starts.note_test_begun(worker)
+  @backlog.postpone_each_or_set_aside(taken_back)
 }
 
 // The running test seems to have passed. Its child can be given its next order, but the test stays
@@ -503,7 +504,9 @@ pub fn Schedule.end_child(edit self, worker: Size) {
   // The new bystanders are exactly the tests that were counting on this child, and hadn't begun.
   claim every id, before in old @histories {
     @histories[id].is_bystander
-      == (before.is_bystander or (before.attempts.is_empty() and old @is_counting_on(worker, id)))
+      == (before.is_bystander
+        or (before.attempts.is_empty()
+          and old is_counting_on(@child_of(worker), @backlog.batch_of(worker), @histories, id)))
   }
 
   // So the mark never goes to a test that another child has, or to one that's done.
@@ -527,7 +530,9 @@ pub fn Schedule.end_child(edit self, worker: Size) {
 
   prove every id, before in old @histories {
     @histories[id].is_bystander
-      == (before.is_bystander or (before.attempts.is_empty() and old @is_counting_on(worker, id)))
+      == (before.is_bystander
+        or (before.attempts.is_empty()
+          and old is_counting_on(@child_of(worker), @backlog.batch_of(worker), @histories, id)))
   }
 
   match child {
@@ -570,6 +575,19 @@ fn count_false_start(edit starts: Starts, edit waiting: Backlog, worker: Size, i
     not starts.has_given_up(worker)
   }
 
+  claim every other: Int {
+    waiting.copies(other)
+      == (old waiting).copies(other) + Int(other == id and not (old starts).have_all_given_up)
+  }
+
+  claim every other: Int {
+    starts.abandoned.count(each => each == other)
+      == (old starts).abandoned.count(each => each == other)
+        + Int(other == id and (old starts).have_all_given_up)
+  }
+
+  claim starts.left_in_all() < (old starts).left_in_all()
+
   waiting.note_miss(id)
   waiting.note_false_start(id)
   if starts.have_all_given_up {
@@ -587,10 +605,15 @@ fn is_time_for_set_aside(waiting: Backlog, workers: [Worker]) -> Bool {
 
 // Whether the worker's child was sent the test, or was going to be. A child that's been dismissed,
 // or was started for a retry, wasn't going to run any of the batch.
-spec fn Schedule.is_counting_on(self, worker: Size, id: Int) -> Bool {
-  is_in_batch = @backlog.batch_of(worker).any(each => each == id)
-  match @child_of(worker) {
-    :starting(sent) => @histories[sent].attempts.is_empty() and (sent == id or is_in_batch)
+spec fn is_counting_on(
+  child: ChildState,
+  batch: Deque<TestId>,
+  histories: [History],
+  id: Int,
+) -> Bool {
+  is_in_batch = batch.any(each => each == id)
+  match child {
+    :starting(sent) => histories[sent].attempts.is_empty() and (sent == id or is_in_batch)
     :offered(sent) => sent == id or is_in_batch
     :ready => is_in_batch
     :absent | :running(_) | :spent | :leaving => false
@@ -605,6 +628,15 @@ spec fn has_same_attempts(after: [History], before: [History]) -> Bool {
 
 // Marks the tests that were counting on a child that has ended in this state.
 fn mark_bystanders(edit histories: [History], child: ChildState, batch: Deque<TestId>) {
+  claim has_same_attempts(histories, old histories)
+  claim every id, before in old histories {
+    if is_counting_on(child, batch, old histories, id) and before.attempts.is_empty() {
+      histories[id].is_bystander
+    } else {
+      histories[id] == before
+    }
+  }
+
   match child {
     :starting(sent) if histories[sent].has_run() => {}  // A retry's child has no batch.
     :starting(sent) | :offered(sent) => {

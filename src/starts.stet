@@ -98,6 +98,9 @@ pub fn Starts.next_child(self) -> Taker {
 pub fn Starts.note_false_start(edit self, worker: Size) {
   proved require worker < @worker_count() and not @has_given_up(worker)
   claim @left_in_all() < old @left_in_all()
+  claim every each in 0..@worker_count() {
+    @left_for(each) == old @left_for(each) - Int(each == worker)
+  }
 
   @false_starts_in_a_row[worker] += 1
   @have_all_given_up = @false_starts_in_a_row.all(count => count == max_false_starts)
@@ -105,7 +108,9 @@ pub fn Starts.note_false_start(edit self, worker: Size) {
 
 // Moves on to lone children, whatever false starts the workers have left.
 pub fn Starts.give_up_all(edit self) {
+  claim @have_all_given_up and @abandoned == old @abandoned
   claim @left_in_all() <= old @left_in_all()
+  claim every each in 0..@worker_count() { @left_for(each) <= old @left_for(each) }
 
   @have_all_given_up = true
 }
