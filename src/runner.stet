@@ -9,9 +9,8 @@ import unix { Machine }
 import ./backlog { TestId }
 import ./interrupts { Interrupts }
 import ./listening { ListeningClock }
-import ./printer
+import ./live { has_only_shown_done, has_shown_all_done }
 import ./progress { Message, Transcript }
-import ./report
 import ./results { Attempt, FailedTeardown, History, Outcome, Run }
 import ./schedule { Schedule }
 import ./starts { lone_children_in_a_row, max_abandoned }
@@ -116,8 +115,8 @@ pub fn run(
   claim result.failed_teardowns.size == Runner.add_failed_teardown.calls.size
 
   // A live run shows each test once, just as it is when the run is over. Any other shows none.
-  claim every id in 0..result.histories.size { show(id, _).calls.size == Int(is_live) }
-  claim every show(id, history) returned _ {
+  claim every id in 0..result.histories.size { live.show(id, _).calls.size == Int(is_live) }
+  claim every live.show(id, history) returned _ {
     id < result.histories.size and history == result.histories[id]
   }
 
@@ -126,7 +125,7 @@ pub fn run(
   claim before Runner.pause(waiting) { not is_live or has_shown_all_done(waiting.schedule) }
   claim before Runner.stop_all(waiting) { not is_live or has_shown_all_done(waiting.schedule) }
 
-  proof none_is_done_at_first(schedule)
+  proof live.none_is_done_at_first(schedule)
   longest_name = schedule.histories.map(history => history.name.size).max()
     else return Run { histories: [] }
   now = Clock.monotonic()
@@ -146,7 +145,7 @@ pub fn run(
   while not runner.signals.have_come() {
     invariant shown == if is_live { runner.schedule.done.size } else { 0 }
     invariant every id in 0..runner.schedule.histories.size {
-      show(id, _).calls.size == runner.schedule.done[..shown].count(each => each == id)
+      live.show(id, _).calls.size == runner.schedule.done[..shown].count(each => each == id)
     }
 
     invariant has_only_shown_done(runner.schedule)
@@ -154,7 +153,7 @@ pub fn run(
     runner.give_orders()
     if not runner.schedule.has_children() { break }
     runner.await_news()
-    if is_live { show_newly_done(runner.schedule, edit shown) }
+    if is_live { live.show_newly_done(runner.schedule, edit shown) }
     if runner.schedule.is_between_lone_children() { runner.pause() }
   }
 
@@ -164,8 +163,8 @@ pub fn run(
 
   runner.stop_all()
   if is_live {
-    show_newly_done(runner.schedule, edit shown)
-    show_unfinished(runner.schedule)
+    live.show_newly_done(runner.schedule, edit shown)
+    live.show_unfinished(runner.schedule)
   }
 
   Run {
@@ -174,77 +173,6 @@ pub fn run(
     abandoned: runner.schedule.starts.abandoned,
   }
 }
-
-proof fn none_is_done_at_first(schedule: Schedule) {
-  require schedule.histories.all(history => not history.has_run())
-  claim schedule.done.is_empty()
-
-  if schedule.done.first() is some(id) {
-    prove schedule.done.count(each => each == id) > 0
-    prove id < schedule.histories.size and not schedule.histories[id].is_due(schedule.retries)
-  }
-}
-
-spec fn has_shown_all_done(schedule: Schedule) -> Bool {
-  every id, history in schedule.histories {
-    history.is_due(schedule.retries) or show(id, _).calls.size == 1
-  }
-}
-
-spec fn has_only_shown_done(schedule: Schedule) -> Bool {
-  every show(id, history) returned _ {
-    id < schedule.histories.size
-      and history == schedule.histories[id]
-      and not schedule.histories[id].is_due(schedule.retries)
-  }
-}
-
-fn show_newly_done(schedule: Schedule, edit shown: Int) {
-  require 0 <= shown <= schedule.done.size
-  claim shown == schedule.done.size
-  claim every id in 0..schedule.histories.size {
-    show(id, _).calls.size + schedule.done[..old shown].count(each => each == id)
-      == Int(not schedule.histories[id].is_due(schedule.retries))
-  }
-
-  claim has_only_shown_done(schedule)
-
-  while shown < schedule.done.size {
-    invariant old shown <= shown <= schedule.done.size
-    invariant has_only_shown_done(schedule)
-    invariant every other in 0..schedule.histories.size {
-      show(other, _).calls.size + schedule.done[..old shown].count(each => each == other)
-        == schedule.done[..shown].count(each => each == other)
-    }
-
-    id = schedule.done[shown]
-    prove schedule.done.count(each => each == id) > 0
-    show(id, schedule.histories[id])
-    shown += 1
-  }
-}
-
-// Until the run is over, even a test that's been abandoned may yet run.
-fn show_unfinished(schedule: Schedule) {
-  claim every id, history in schedule.histories {
-    show(id, _).calls.size == Int(history.is_due(schedule.retries))
-  }
-
-  claim every show(id, history) returned _ {
-    id < schedule.histories.size and history == schedule.histories[id]
-  }
-
-  for id, history in schedule.histories {
-    invariant every other, each in schedule.histories {
-      show(other, _).calls.size == Int(other < id and each.is_due(schedule.retries))
-    }
-
-    if history.is_due(schedule.retries) { show(id, history) }
-  }
-}
-
-// The id is there so that `run`'s claims can name it.
-fn show(_id: TestId, history: History) { printer.print(report.entry_text(history)) }
 
 // A test that's cut short here has done nothing wrong, so no attempt is recorded for it.
 fn Runner.stop_all(edit self) {
