@@ -10,8 +10,8 @@ const kinds: List<SignalKind> = [:int, :term, :hup]
 const shutdown_time = 30s
 
 pub type Interrupts {
-  level: Int?,  // There's none if signals can't be caught.
-  was_sent: Bool = false,
+  level: Int?,              // There's none if signals can't be caught.
+  was_found: Bool = false,  // By `were_sent`.
 }
 
 // Runs `work`, which a signal cancels. Returns its result, and the signal if there was one.
@@ -26,11 +26,12 @@ pub fn catch_during<R>(work: fn(Interrupts) -> R) -> (R, SignalKind?) {
   })
 }
 
-// Whether the run has been canceled, or `ask` has found that it's about to be.
-pub fn Interrupts.have_come(self) -> Bool { @was_sent or tasks.is_canceled() }
+// Whether the runner already knows of one, since the run has been canceled or `were_sent` has found
+// one. This costs nothing, but may miss one that has just been sent.
+pub fn Interrupts.were_noticed(self) -> Bool { @was_found or tasks.is_canceled() }
 
-// Whether one has been sent by now. This takes a system call.
-pub fn Interrupts.ask(edit self) -> Bool {
-  if @level is some(level) and Signals.received(level, 0) is :ok(_) { @was_sent = true }
-  @have_come()
+// Whether one has been sent by now, noticed or not. This takes a system call.
+pub fn Interrupts.were_sent(edit self) -> Bool {
+  if @level is some(level) and Signals.received(level, 0) is :ok(_) { @was_found = true }
+  @were_noticed()
 }

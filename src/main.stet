@@ -109,14 +109,14 @@ fn run_suite(
   take schedule: Schedule,
   command: Command,
   options: Options,
-  signals: Interrupts,
+  interrupts: Interrupts,
 ) -> Run {
   if not options.live {
-    return runner.run(schedule, command, options.timeout, signals, is_live: false)
+    return runner.run(schedule, command, options.timeout, interrupts, is_live: false)
   }
 
   with Stderr = printer.SpooledErrors {} {
-    runner.run(schedule, command, options.timeout, signals, is_live: true)
+    runner.run(schedule, command, options.timeout, interrupts, is_live: true)
   }
 }
 
@@ -193,10 +193,10 @@ fn main() -> u8 {
   }
 
   // Signals stay caught until the report is out, or one that came during the save would lose it.
-  (exit_code, received) = interrupts.catch_during(signals => {
+  (exit_code, received) = interrupts.catch_during(caught => {
     printer.run_beside(() => {
       schedule = planned.take() else panic("this runs once")  // Taking it saves a copy.
-      run = run_suite(schedule, command, options, signals)
+      run = run_suite(schedule, command, options, caught)
       tasks.uncanceled(forever, () => conclude(options, run))
     })
   })

@@ -14,6 +14,7 @@ import ./progress { Message, Transcript }
 import ./results { Attempt, FailedTeardown, History, Outcome, Run }
 import ./schedule { Schedule }
 import ./starts { lone_children_in_a_row, max_abandoned }
+import ./watch { Fault, HeldPass, Stop, Watch }
 
 // How long a child has between SIGTERM and SIGKILL, to clean up or to print where it's stuck.
 const grace = 2s
@@ -25,21 +26,9 @@ const leftover_wait = 500ms
 // The wait after a lone child that began no test, so that a short outage can pass.
 const lone_child_pause = 500ms
 
-// Why the runner is stopping a child. `outcome` goes to the test that's open, if any.
-data Fault { outcome: Outcome, reason: Text, earlier_output: Text = "" }
-  where outcome is :crashed | :hung
-
-// A test can print a line that looks like its own pass. So a pass is held, and only counts once
-// the child has begun another test or has ended, without saying that this one failed.
-data HeldPass { message: Message, time: Duration }
-
-// What is known of a worker's child.
-data Watch {
-  transcript: Transcript,
-  since: Duration = 0s,  // When it was last given an order or began a test, by the listening clock.
-  began: MonotonicTime,  // When it began its latest test.
-  pass: HeldPass? = none,
-  fault: Fault? = none,
+// When the worker's child was last given an order or began a test, by the listening clock.
+data Timer {
+  since: Duration = 0s,
   has_exited: Bool = false,  // When its time ran out, only its leftovers were running.
 }
 
@@ -47,10 +36,11 @@ type Runner {
   schedule: Schedule,
   command: Command,
   timeout: Duration,
-  signals: Interrupts,
+  interrupts: Interrupts,
   clock: ListeningClock,
   children: Children<Size>,  // By worker.
   watches: List<Watch>,      // By worker.
+  timers: List<Timer>,       // By worker.
   failed_teardowns: List<FailedTeardown> = [],
   heard: ProofOnly<List<Message>> = proof_only([]),  // Every message that a child has printed.
 }
@@ -60,7 +50,7 @@ type Runner {
   }
   claim @watches.size == @schedule.worker_count()
   claim every worker, watch in @watches {
-    watch.fault is none or @schedule.child_of(worker) is not :absent
+    watch.stop is none or @schedule.child_of(worker) is not :absent
   }
   claim every worker, watch in @watches {
     watch.pass is none
@@ -95,7 +85,7 @@ pub fn run(
   take schedule: Schedule,
   command: Command,
   timeout: Duration,
-  signals: Interrupts,
+  interrupts: Interrupts,
   is_live: Bool,
 ) -> Run {
   require schedule.histories.all(history => not history.has_run())
@@ -105,7 +95,7 @@ pub fn run(
 
   // Unless it's canceled, it goes on until each test has passed, used its retries or been
   // abandoned, or ten lone children in a row have begun none.
-  claim if not Interrupts.have_come returned true {
+  claim if not Interrupts.were_noticed returned true {
     result.abandoned.size == lone_children_in_a_row() or every id, history in result.histories {
       not history.is_due((old schedule).retries) or result.abandoned.has(id)
     }
@@ -135,14 +125,15 @@ pub fn run(
     schedule,
     command,
     timeout,
-    signals,
+    interrupts,
     clock: ListeningClock(timeout, now),
     children: Children<Size>.new(system.no_limit),
+    timers: List.filled(watches.size, Timer {}),
     watches,
   }
 
   var shown = 0  // How many of the tests that are done.
-  while not runner.signals.have_come() {
+  while not runner.interrupts.were_noticed() {
     invariant shown == if is_live { runner.schedule.done.size } else { 0 }
     invariant every id in 0..runner.schedule.histories.size {
       live.show(id, _).calls.size == runner.schedule.done[..shown].count(each => each == id)
@@ -183,9 +174,7 @@ fn Runner.stop_all(edit self) {
   for worker in 0..@watches.size {
     if @watches[worker].has_plain_pass() { @confirm_pass(worker) }
     if @schedule.open_test(worker) is some(id) {
-      earlier_output = copy (@watches[worker].fault?.earlier_output else "")
-      rest = progress.join_output(earlier_output, @watches[worker].transcript.take_rest())
-      warn("interrupted during {@name_of(id)}", @watches[worker].overturn_pass(rest))
+      warn("interrupted during {@name_of(id)}", @watches[worker].take_last_output())
     }
   }
 }
@@ -203,7 +192,7 @@ fn Runner.give_orders(edit self) {
       if other < worker or not has_free_test { @schedule.is_occupied(other) }
     }
 
-    if @watches[worker].fault is not none { continue }
+    if @watches[worker].stop is not none { continue }
     if not has_free_test and @schedule.child_of(worker) is :absent { continue }
     order = @schedule.next_order(worker) else continue
     match order {
@@ -215,7 +204,7 @@ fn Runner.give_orders(edit self) {
       :dismiss => @children.close(worker)
     }
 
-    @watches[worker].since = @clock.time
+    @timers[worker].since = @clock.time
   }
 }
 
@@ -232,7 +221,7 @@ fn Runner.start_child(edit self, worker: Size) {
     panic("a worker has one child at a time")
   }
 
-  @watches[worker].has_exited = false
+  @timers[worker].has_exited = false
 }
 
 fn Runner.send(edit self, worker: Size, id: TestId) {
@@ -242,11 +231,11 @@ fn Runner.send(edit self, worker: Size, id: TestId) {
 
 // How long until the worker's child counts as hung. Output alone doesn't put that off.
 fn Runner.time_left(self, worker: Size) -> Duration {
-  if @schedule.child_of(worker) is :absent or @watches[worker].fault is not none { return forever }
+  if @schedule.child_of(worker) is :absent or @watches[worker].stop is not none { return forever }
 
   // The wait for its leftovers is no hang. There's still a limit, in case it hasn't really exited.
-  extension = if @watches[worker].has_exited { leftover_wait + grace } else { 0s }
-  @timeout + extension - (@clock.time - @watches[worker].since)
+  extension = if @timers[worker].has_exited { leftover_wait + grace } else { 0s }
+  @timeout + extension - (@clock.time - @timers[worker].since)
 }
 
 // A child's end is only reported once its leftovers are gone too, so this asks the system. If that
@@ -266,8 +255,8 @@ fn Runner.await_news(edit self) {
   claim @failed_teardowns.size == old @failed_teardowns.size + Runner.add_failed_teardown.calls.size
 
   // A child's end only counts if, once that had been seen, there was still no interrupt.
-  claim before Runner.on_exit(_, _, _, _) { last Interrupts.ask returned false }
-  claim before Interrupts.ask(_) { Children.wait called }
+  claim before Runner.on_exit(_, _, _, _) { last Interrupts.were_sent returned false }
+  claim before Interrupts.were_sent(_) { Children.wait called }
 
   tasks.limit_waits(@time_to_next_tick(), () => @children.wait())
 
@@ -276,17 +265,17 @@ fn Runner.await_news(edit self) {
   while @children.next() is some(event) {
     match event {
       :output(worker, chunk) => @on_output(worker, chunk, now)
-      :exited(worker, ending) => if not @signals.ask() { @on_exit(worker, ending, now) }
+      :exited(worker, ending) => if not @interrupts.were_sent() { @on_exit(worker, ending, now) }
       :error(_, _) | :writable(_) => panic("there's no pipe for errors, and no limit on input")
     }
   }
 
   for worker in 0..@watches.size {
     if @time_left(worker) > 0s { continue }
-    if not @watches[worker].has_exited and @seems_to_have_exited(worker) {
-      @watches[worker].has_exited = true
+    if not @timers[worker].has_exited and @seems_to_have_exited(worker) {
+      @timers[worker].has_exited = true
     } else {
-      @stop(worker, Fault { outcome: :hung, reason: "made no progress for {@timeout}" })
+      @stop(worker, :fault(Fault { outcome: :hung, reason: "made no progress for {@timeout}" }))
     }
   }
 }
@@ -297,23 +286,11 @@ fn Runner.pause(edit self) {
   @clock.tick(Clock.monotonic())  // Or the pause would count toward the next child's timeout.
 }
 
-fn Runner.stop(edit self, worker: Size, take fault: Fault) {
+fn Runner.stop(edit self, worker: Size, take why: Stop) {
   require @schedule.child_of(worker) is not :absent
 
-  @watches[worker].fault = fault
+  @watches[worker].stop = why
   @children.stop(worker)
-}
-
-fn Watch.elapsed(self, now: MonotonicTime) -> Duration { (now - @began).round_down(1ms) }
-
-// A pass that follows other text on its line could be a test's log, and the crash after it that
-// test's own. So only one that begins its line outlasts a child that ends badly.
-fn Watch.has_plain_pass(self) -> Bool { @pass is some(held) and held.message.begins_line }
-
-// Takes any held pass to have been the test's output, and returns that with what came later.
-fn Watch.overturn_pass(edit self, later_output: Str) -> Text {
-  held = @pass.take() else return later_output
-  progress.join_output(held.message.as_output(), later_output)
 }
 
 fn Runner.confirm_pass(edit self, worker: Size) {
@@ -327,13 +304,13 @@ fn Runner.on_output(edit self, worker: Size, chunk: [u8], now: MonotonicTime) {
   @watches[worker].transcript.add(chunk)
 
   // Once a child is being stopped, whatever it says is only output.
-  while @watches[worker].fault is none {
+  while @watches[worker].stop is none {
     message =
       @watches[worker].transcript.next_message(name => @schedule.is_with(worker, name)) else break
-    if message.kind is :failed and @signals.ask() {
+    if message.kind is :failed and @interrupts.were_sent() {
       // The interrupt may be why it failed, so this is no attempt. But nor has the test passed.
-      earlier_output = @watches[worker].overturn_pass(message.output)
-      @stop(worker, Fault { outcome: :crashed, reason: "was interrupted", earlier_output })
+      @watches[worker].output_before_stop = @watches[worker].overturn_pass(message.output)
+      @stop(worker, :interrupt)
     } else {
       @on_message(worker, message, now)
     }
@@ -365,7 +342,7 @@ fn Runner.on_message(edit self, worker: Size, message: Message, now: MonotonicTi
     (:starting(id) | :offered(id), :started) if message.test_name == @name_of(id) => {
       @confirm_pass(worker)
       @schedule.begin(worker)
-      @watches[worker].since = @clock.time
+      @timers[worker].since = @clock.time
       @watches[worker].began = now
     }
     (child, :passed) if names_open_test => {
@@ -381,7 +358,8 @@ fn Runner.on_message(edit self, worker: Size, message: Message, now: MonotonicTi
     }
     else => {
       reason = "said \"{message.kind.word} {message.test_name}\" out of turn"
-      @stop(worker, Fault { outcome: :crashed, reason, earlier_output: message.output })
+      @watches[worker].output_before_stop = message.output
+      @stop(worker, :fault(Fault { outcome: :crashed, reason }))
     }
   }
 }
@@ -393,7 +371,7 @@ fn Runner.on_exit(edit self, worker: Size, ending: exec.RunResult, now: Monotoni
       == (before.has_passed()
         or old (@holds_pass(worker, id)
           and (@watches[worker].pass?.message.begins_line == true
-            or (@watches[worker].fault is none and ending.status is :exited(0)))))
+            or (@watches[worker].stop is none and ending.status is :exited(0)))))
   }
 
   // Losing a child costs one attempt of the test that it had begun, and none of any other.
@@ -409,18 +387,21 @@ fn Runner.on_exit(edit self, worker: Size, ending: exec.RunResult, now: Monotoni
         and not @schedule.has_failure(worker)
         and (@schedule.open_test(worker) is none
           or @watches[worker].pass?.message.begins_line == true)
-        and (@watches[worker].fault is not none or ending.status is not :exited(0)))
+        and (@watches[worker].stop is not none or ending.status is not :exited(0)))
     )
 
   claim @failed_teardowns.size == old @failed_teardowns.size + Runner.add_failed_teardown.calls.size
 
-  fault = @watches[worker].fault.take()
-  is_clean_exit = fault is none and ending.status is :exited(0)
-  cause = fault else Fault { outcome: :crashed, reason: describe(ending.status) }
-  Fault { outcome, reason, earlier_output } = take cause
+  stop = @watches[worker].stop.take()
+  is_clean_exit = stop is none and ending.status is :exited(0)
+  Fault { outcome, reason } = match take stop {
+    some(:fault(fault)) => fault
+    some(:interrupt) => panic("no end counts after an interrupt")
+    none => Fault { outcome: :crashed, reason: describe(ending.status) }
+  }
+
   if is_clean_exit or @watches[worker].has_plain_pass() { @confirm_pass(worker) }
-  rest = progress.join_output(earlier_output, @watches[worker].transcript.take_rest())
-  output = @watches[worker].overturn_pass(rest)
+  output = @watches[worker].take_last_output()
   if @schedule.open_test(worker) is not none {
     time = max(@watches[worker].elapsed(now) - known_wait(ending), 0s)
     @schedule.finish(worker, Attempt { outcome, time, reason, output })
@@ -436,7 +417,7 @@ fn Runner.on_exit(edit self, worker: Size, ending: exec.RunResult, now: Monotoni
   }
 
   // Ending the child changes none of this, and it's much quicker to prove before than after.
-  prove @watches[worker].fault is none and @watches[worker].pass is none
+  prove @watches[worker].stop is none and @watches[worker].pass is none
   prove every id, before in old @schedule.histories {
     @schedule.histories[id].attempts.size
       == before.attempts.size + Int(old @schedule.open_test(worker) == id)
@@ -447,7 +428,7 @@ fn Runner.on_exit(edit self, worker: Size, ending: exec.RunResult, now: Monotoni
       == (before.has_passed()
         or old (@holds_pass(worker, id)
           and (@watches[worker].pass?.message.begins_line == true
-            or (@watches[worker].fault is none and ending.status is :exited(0)))))
+            or (@watches[worker].stop is none and ending.status is :exited(0)))))
   }
 
   @schedule.end_child(worker)
