@@ -1,46 +1,34 @@
 // Carries out a schedule with real children. One loop owns them all, and waits for all at once.
 import children { Children }
-import exec { Exec }
+import exec
 import io
 import printf
 import system
 import tasks
-import unix { Machine }
 import ./backlog { TestId }
 import ./interrupts { Interrupts }
-import ./listening { ListeningClock }
+import ./leftovers
 import ./live { has_only_shown_done, has_shown_all_done }
 import ./progress { Message, Transcript }
 import ./results { Attempt, FailedTeardown, History, Outcome, Run }
 import ./schedule { Schedule }
 import ./starts { lone_children_in_a_row, max_abandoned }
+import ./timeouts { Timeouts }
 import ./watch { Fault, HeldPass, Stop, Watch }
 
 // How long a child has between SIGTERM and SIGKILL, to clean up or to print where it's stuck.
 const grace = 2s
 
-// How long a child's leftovers, the processes that it started and left running, have to finish once
-// it has ended by itself. One may be a filter, such as tee, that still holds its last messages.
-const leftover_wait = 500ms
-
 // The wait after a lone child that began no test, so that a short outage can pass.
 const lone_child_pause = 500ms
-
-// When the worker's child was last given an order or began a test, by the listening clock.
-data Timer {
-  since: Duration = 0s,
-  has_exited: Bool = false,  // When its time ran out, only its leftovers were running.
-}
 
 type Runner {
   schedule: Schedule,
   command: Command,
-  timeout: Duration,
   interrupts: Interrupts,
-  clock: ListeningClock,
+  timeouts: Timeouts,
   children: Children<Size>,  // By worker.
   watches: List<Watch>,      // By worker.
-  timers: List<Timer>,       // By worker.
   failed_teardowns: List<FailedTeardown> = [],
   heard: ProofOnly<List<Message>> = proof_only([]),  // Every message that a child has printed.
 }
@@ -124,11 +112,9 @@ pub fn run(
   var runner = Runner {
     schedule,
     command,
-    timeout,
     interrupts,
-    clock: ListeningClock(timeout, now),
+    timeouts: Timeouts(timeout, watches.size, now),
     children: Children<Size>.new(system.no_limit),
-    timers: List.filled(watches.size, Timer {}),
     watches,
   }
 
@@ -204,7 +190,7 @@ fn Runner.give_orders(edit self) {
       :dismiss => @children.close(worker)
     }
 
-    @timers[worker].since = @clock.time
+    @timeouts.note_progress(worker)
   }
 }
 
@@ -212,8 +198,8 @@ fn Runner.start_child(edit self, worker: Size) {
   options = exec.Start {
     input: :pipe,
     output: :pipe,
-    error: :same_as_output,       // One pipe keeps a test's errors in order with the messages.
-    group: :tree(leftover_wait),  // Leftovers are killed, or they'd be in the way of a retry.
+    error: :same_as_output,  // One pipe keeps a test's errors in order with the messages.
+    group: leftovers.group,
     env: [exec.Variable { name: "TESTDEAL_WORKER", value: "{worker + 1}" }],
   }
 
@@ -221,7 +207,7 @@ fn Runner.start_child(edit self, worker: Size) {
     panic("a worker has one child at a time")
   }
 
-  @timers[worker].has_exited = false
+  @timeouts.note_new_child(worker)
 }
 
 fn Runner.send(edit self, worker: Size, id: TestId) {
@@ -229,26 +215,9 @@ fn Runner.send(edit self, worker: Size, id: TestId) {
   _ = @children.send(worker, "{@name_of(id)}\n")
 }
 
-// How long until the worker's child counts as hung. Output alone doesn't put that off.
-fn Runner.time_left(self, worker: Size) -> Duration {
-  if @schedule.child_of(worker) is :absent or @watches[worker].stop is not none { return forever }
-
-  // The wait for its leftovers is no hang. There's still a limit, in case it hasn't really exited.
-  extension = if @timers[worker].has_exited { leftover_wait + grace } else { 0s }
-  @timeout + extension - (@clock.time - @timers[worker].since)
-}
-
-// A child's end is only reported once its leftovers are gone too, so this asks the system. If that
-// can't say, as for lack of a file descriptor, the child gets the benefit of the doubt.
-fn Runner.seems_to_have_exited(self, worker: Size) -> Bool {
-  pid = Exec.pid(@children.child(worker) else return true)
-  pid <= 0 or Machine.process(pid) is :failed(_)
-}
-
-fn Runner.time_to_next_tick(self) -> Duration {
-  var shortest = @clock.interval
-  for worker in 0..@watches.size { shortest = min(shortest, @time_left(worker)) }
-  max(shortest, 0s)
+// Whether the worker has a child that could hang.
+fn Runner.is_timed(self, worker: Size) -> Bool {
+  @schedule.child_of(worker) is not :absent and @watches[worker].stop is none
 }
 
 fn Runner.await_news(edit self) {
@@ -258,10 +227,11 @@ fn Runner.await_news(edit self) {
   claim before Runner.on_exit(_, _, _, _) { last Interrupts.were_sent returned false }
   claim before Interrupts.were_sent(_) { Children.wait called }
 
-  tasks.limit_waits(@time_to_next_tick(), () => @children.wait())
+  patience = @timeouts.time_to_next_tick(worker => @is_timed(worker))
+  tasks.limit_waits(patience, () => @children.wait())
 
   now = Clock.monotonic()
-  @clock.tick(now)
+  @timeouts.tick(now)
   while @children.next() is some(event) {
     match event {
       :output(worker, chunk) => @on_output(worker, chunk, now)
@@ -270,20 +240,24 @@ fn Runner.await_news(edit self) {
     }
   }
 
+  @stop_hung_children()
+}
+
+fn Runner.stop_hung_children(edit self) {
   for worker in 0..@watches.size {
-    if @time_left(worker) > 0s { continue }
-    if not @timers[worker].has_exited and @seems_to_have_exited(worker) {
-      @timers[worker].has_exited = true
-    } else {
-      @stop(worker, :fault(Fault { outcome: :hung, reason: "made no progress for {@timeout}" }))
-    }
+    if not @is_timed(worker) or not @timeouts.has_run_out(worker) { continue }
+    if @timeouts.extend(worker, @children.child(worker)) { continue }
+    @stop(worker, :fault(Fault {
+      outcome: :hung,
+      reason: "made no progress for {@timeouts.limit}",
+    }))
   }
 }
 
 // There's no child to listen to meanwhile. An interrupt ends this at once.
 fn Runner.pause(edit self) {
   _ = tasks.sleep(lone_child_pause)
-  @clock.tick(Clock.monotonic())  // Or the pause would count toward the next child's timeout.
+  @timeouts.tick(Clock.monotonic())  // Or the pause would count toward the next child's timeout.
 }
 
 fn Runner.stop(edit self, worker: Size, take why: Stop) {
@@ -342,7 +316,7 @@ fn Runner.on_message(edit self, worker: Size, message: Message, now: MonotonicTi
     (:starting(id) | :offered(id), :started) if message.test_name == @name_of(id) => {
       @confirm_pass(worker)
       @schedule.begin(worker)
-      @timers[worker].since = @clock.time
+      @timeouts.note_progress(worker)
       @watches[worker].began = now
     }
     (child, :passed) if names_open_test => {
@@ -403,7 +377,7 @@ fn Runner.on_exit(edit self, worker: Size, ending: exec.RunResult, now: Monotoni
   if is_clean_exit or @watches[worker].has_plain_pass() { @confirm_pass(worker) }
   output = @watches[worker].take_last_output()
   if @schedule.open_test(worker) is not none {
-    time = max(@watches[worker].elapsed(now) - known_wait(ending), 0s)
+    time = max(@watches[worker].elapsed(now) - leftovers.known_wait(ending), 0s)
     @schedule.finish(worker, Attempt { outcome, time, reason, output })
   } else if @schedule.child_of(worker) is :starting(id) | :offered(id) {
     warn("before it began {@name_of(id)}, a child {reason}", output)
@@ -437,11 +411,6 @@ fn Runner.on_exit(edit self, worker: Size, ending: exec.RunResult, now: Monotoni
 // This is a function of its own so that `run`'s claim can name it.
 fn Runner.add_failed_teardown(edit self, reason: Str, output: Str) {
   @failed_teardowns.push(FailedTeardown { reason, output })
-}
-
-// How long ago the child itself ended, which is only known if its leftovers had to be killed.
-fn known_wait(ending: exec.RunResult) -> Duration {
-  if ending.status is :exited(_) | :killed(_) and not ending.complete { leftover_wait } else { 0s }
 }
 
 // Finishes the sentence "The child …".
