@@ -10,11 +10,13 @@ import ./interrupts { Interrupts }
 import ./leftovers
 import ./live { has_only_shown_done, has_shown_all_done }
 import ./progress { Message, Transcript }
-import ./results { Attempt, FailedTeardown, History, Outcome, Run }
+import ./results { Attempt, FailedTeardown, Run }
 import ./schedule { Schedule }
 import ./starts { lone_children_in_a_row, max_abandoned }
 import ./timeouts { Timeouts }
 import ./watch { Fault, HeldPass, Stop, Watch }
+
+part runner/messages, runner/exits
 
 // How long a child has between SIGTERM and SIGKILL, to clean up or to print where it's stuck.
 const grace = 2s
@@ -151,22 +153,6 @@ pub fn run(
   }
 }
 
-// A test that's cut short here has done nothing wrong, so no attempt is recorded for it.
-fn Runner.stop_all(edit self) {
-  claim if not old @schedule.has_children() { @schedule.histories == old @schedule.histories }
-  claim @schedule.starts == old @schedule.starts
-
-  @children.stop_all()
-  for worker in 0..@watches.size {
-    if @watches[worker].has_plain_pass() { @confirm_pass(worker) }
-    if @schedule.open_test(worker) is some(id) {
-      warn("interrupted during {@name_of(id)}", @watches[worker].take_last_output())
-    }
-  }
-}
-
-fn Runner.name_of(self, id: TestId) -> Str { @schedule.histories[id].name }
-
 fn Runner.give_orders(edit self) {
   // No worker sits idle while a waiting test could be sent to it, unless it has given up.
   claim every worker in 0..@schedule.worker_count() { @schedule.is_occupied(worker) }
@@ -247,10 +233,8 @@ fn Runner.stop_hung_children(edit self) {
   for worker in 0..@watches.size {
     if not @is_timed(worker) or not @timeouts.has_run_out(worker) { continue }
     if @timeouts.extend(worker, @children.child(worker)) { continue }
-    @stop(worker, :fault(Fault {
-      outcome: :hung,
-      reason: "made no progress for {@timeouts.limit}",
-    }))
+    reason = "made no progress for {@timeouts.limit}"
+    @stop(worker, :fault(Fault { outcome: :hung, reason }))
   }
 }
 
@@ -267,163 +251,7 @@ fn Runner.stop(edit self, worker: Size, take why: Stop) {
   @children.stop(worker)
 }
 
-fn Runner.confirm_pass(edit self, worker: Size) {
-  held = @watches[worker].pass.take() else return
-  id = @schedule.open_test(worker) else panic("a held pass is an open test's")
-  output = if @schedule.histories[id].has_run() { held.message.output } else { "" }
-  @schedule.finish(worker, Attempt { outcome: :passed, time: held.time, output })
-}
-
-fn Runner.on_output(edit self, worker: Size, chunk: [u8], now: MonotonicTime) {
-  @watches[worker].transcript.add(chunk)
-
-  // Once a child is being stopped, whatever it says is only output.
-  while @watches[worker].stop is none {
-    message =
-      @watches[worker].transcript.next_message(name => @schedule.is_with(worker, name)) else break
-    if message.kind is :failed and @interrupts.were_sent() {
-      // The interrupt may be why it failed, so this is no attempt. But nor has the test passed.
-      @watches[worker].output_before_stop = @watches[worker].overturn_pass(message.output)
-      @stop(worker, :interrupt)
-    } else {
-      @on_message(worker, message, now)
-    }
-  }
-}
-
-fn Runner.on_message(edit self, worker: Size, message: Message, now: MonotonicTime) {
-  // A result for the open test is always taken. A failure is, even if a pass came before it.
-  claim if old @schedule.open_test(worker) is some(id) and message.test_name == @name_of(id) {
-    match message.kind {
-      :passed => @holds_pass(worker, id)
-      :failed => @schedule.histories[id].attempts.last()?.outcome == :failed
-        and @schedule.open_test(worker) is none
-      :started => true
-    }
-  }
-
-  // A test passes exactly when its child, whose last word on it was a pass, begins the next.
-  claim every id, before in old @schedule.histories {
-    @schedule.histories[id].has_passed()
-      == (before.has_passed()
-        or (old @holds_pass(worker, id) and @schedule.child_of(worker) is :running(_)))
-  }
-
-  @heard = proof_only(@heard + [message])
-  names_open_test =
-    @schedule.open_test(worker) is some(open) and message.test_name == @name_of(open)
-  match (@schedule.child_of(worker), message.kind) {
-    (:starting(id) | :offered(id), :started) if message.test_name == @name_of(id) => {
-      @confirm_pass(worker)
-      @schedule.begin(worker)
-      @timeouts.note_progress(worker)
-      @watches[worker].began = now
-    }
-    (child, :passed) if names_open_test => {
-      if child is :running(_) { @schedule.hold_pass(worker) }
-      edit watch = @watches[worker]
-      output = watch.overturn_pass(message.output)
-      watch.pass = HeldPass { message: Message { ..message, output }, time: watch.elapsed(now) }
-    }
-    (_, :failed) if names_open_test => {
-      output = @watches[worker].overturn_pass(message.output)
-      time = @watches[worker].elapsed(now)
-      @schedule.finish(worker, Attempt { outcome: :failed, time, output })
-    }
-    else => {
-      reason = "said \"{message.kind.word} {message.test_name}\" out of turn"
-      @watches[worker].output_before_stop = message.output
-      @stop(worker, :fault(Fault { outcome: :crashed, reason }))
-    }
-  }
-}
-
-fn Runner.on_exit(edit self, worker: Size, ending: exec.RunResult, now: MonotonicTime) {
-  // A held pass counts exactly if it began its line, or the child ended by itself with code 0.
-  claim every id, before in old @schedule.histories {
-    @schedule.histories[id].has_passed()
-      == (before.has_passed()
-        or old (@holds_pass(worker, id)
-          and (@watches[worker].pass?.message.begins_line == true
-            or (@watches[worker].stop is none and ending.status is :exited(0)))))
-  }
-
-  // Losing a child costs one attempt of the test that it had begun, and none of any other.
-  claim every id, before in old @schedule.histories {
-    @schedule.histories[id].attempts.size
-      == before.attempts.size + Int(old @schedule.open_test(worker) == id)
-  }
-
-  // A teardown fails exactly if the child was dismissed, passed every test, and ended badly.
-  claim @failed_teardowns.size
-    == old @failed_teardowns.size + Int(
-      old (@schedule.child_of(worker) is :leaving
-        and not @schedule.has_failure(worker)
-        and (@schedule.open_test(worker) is none
-          or @watches[worker].pass?.message.begins_line == true)
-        and (@watches[worker].stop is not none or ending.status is not :exited(0)))
-    )
-
-  claim @failed_teardowns.size == old @failed_teardowns.size + Runner.add_failed_teardown.calls.size
-
-  stop = @watches[worker].stop.take()
-  is_clean_exit = stop is none and ending.status is :exited(0)
-  Fault { outcome, reason } = match take stop {
-    some(:fault(fault)) => fault
-    some(:interrupt) => panic("no end counts after an interrupt")
-    none => Fault { outcome: :crashed, reason: describe(ending.status) }
-  }
-
-  if is_clean_exit or @watches[worker].has_plain_pass() { @confirm_pass(worker) }
-  output = @watches[worker].take_last_output()
-  if @schedule.open_test(worker) is not none {
-    time = max(@watches[worker].elapsed(now) - leftovers.known_wait(ending), 0s)
-    @schedule.finish(worker, Attempt { outcome, time, reason, output })
-  } else if @schedule.child_of(worker) is :starting(id) | :offered(id) {
-    warn("before it began {@name_of(id)}, a child {reason}", output)
-  } else if not is_clean_exit {
-    warn("after its last test, a child {reason}", output)
-
-    // Many frameworks exit with 1 because a test failed, which is no fault of the teardown.
-    if @schedule.child_of(worker) is :leaving and not @schedule.has_failure(worker) {
-      @add_failed_teardown(reason, output)
-    }
-  }
-
-  // Ending the child changes none of this, and it's much quicker to prove before than after.
-  prove @watches[worker].stop is none and @watches[worker].pass is none
-  prove every id, before in old @schedule.histories {
-    @schedule.histories[id].attempts.size
-      == before.attempts.size + Int(old @schedule.open_test(worker) == id)
-  }
-
-  prove every id, before in old @schedule.histories {
-    @schedule.histories[id].has_passed()
-      == (before.has_passed()
-        or old (@holds_pass(worker, id)
-          and (@watches[worker].pass?.message.begins_line == true
-            or (@watches[worker].stop is none and ending.status is :exited(0)))))
-  }
-
-  @schedule.end_child(worker)
-}
-
-// This is a function of its own so that `run`'s claim can name it.
-fn Runner.add_failed_teardown(edit self, reason: Str, output: Str) {
-  @failed_teardowns.push(FailedTeardown { reason, output })
-}
-
-// Finishes the sentence "The child …".
-fn describe(status: exec.ExitStatus) -> Text {
-  match status {
-    :exited(code) => "exited with code {code}"
-    :killed(signal) => "was killed by signal {signal}"
-    :not_runnable => "couldn't be run"
-    :failed(cause) => "couldn't be started: {cause}"
-    :needs_terminal => "tried to use the terminal"
-    :timed_out | :too_large | :canceled => "was stopped"
-  }
-}
+fn Runner.name_of(self, id: TestId) -> Str { @schedule.histories[id].name }
 
 // Tells of trouble that's no test's fault, and so has no place in a test's entry.
 fn warn(message: Str, output: Str) {
