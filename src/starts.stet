@@ -124,6 +124,7 @@ pub fn Starts.abandon(edit self, id: TestId) {
 
 // The worker's child has begun a test. Returns the tests that were abandoned, in the list's order.
 pub fn Starts.note_test_begun(edit self, worker: Size) -> List<TestId> {
+  proved require worker < @worker_count()
   claim not @have_all_given_up and not @has_given_up(worker)
   claim every id: Int {
     result.count(each => each == id) == (old @abandoned).count(each => each == id)

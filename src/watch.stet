@@ -35,6 +35,8 @@ pub fn Watch.overturn_pass(edit self, later_output: Str) -> Text {
 // Takes all that a child which is gone has printed since its last message that counted. So if a
 // held pass is to count, confirm it first.
 pub fn Watch.take_last_output(edit self) -> Text {
+  claim @pass is none and @stop == old @stop
+
   rest = progress.join_output(replace(edit @output_before_stop, ""), @transcript.take_rest())
   @overturn_pass(rest)
 }

@@ -31,12 +31,7 @@ fn Runner.on_exit(edit self, worker: Size, ending: exec.RunResult, now: Monotoni
 
   stop = @watches[worker].stop.take()
   is_clean_exit = stop is none and ending.status is :exited(0)
-  Fault { outcome, reason } = match take stop {
-    some(:fault(fault)) => fault
-    some(:interrupt) => panic("no end counts after an interrupt")
-    none => Fault { outcome: :crashed, reason: describe(ending.status) }
-  }
-
+  Fault { outcome, reason } = fault_of(stop, ending.status)
   if is_clean_exit or @watches[worker].has_plain_pass() { @confirm_pass(worker) }
   output = @watches[worker].take_last_output()
   if @schedule.open_test(worker) is not none {
@@ -53,19 +48,17 @@ fn Runner.on_exit(edit self, worker: Size, ending: exec.RunResult, now: Monotoni
     }
   }
 
-  // Ending the child changes none of this, and it's much quicker to prove before than after.
-  prove @watches[worker].stop is none and @watches[worker].pass is none
-  prove every id, before in old @schedule.histories {
-    @schedule.histories[id].attempts.size
-      == before.attempts.size + Int(old @schedule.open_test(worker) == id)
-  }
+  @end_child(worker)
+}
 
-  prove every id, before in old @schedule.histories {
-    @schedule.histories[id].has_passed()
-      == (before.has_passed()
-        or old (@holds_pass(worker, id)
-          and (@watches[worker].pass?.message.begins_line == true
-            or (@watches[worker].stop is none and ending.status is :exited(0)))))
+// Runner's claims are much quicker to prove here than at the end of `on_exit`.
+fn Runner.end_child(edit self, worker: Size) {
+  proved require worker < @watches.size
+    and @watches[worker].stop is none
+    and @watches[worker].pass is none
+  claim every id, before in old @schedule.histories {
+    @schedule.histories[id].attempts.size == before.attempts.size
+      and @schedule.histories[id].has_passed() == before.has_passed()
   }
 
   @schedule.end_child(worker)
@@ -74,6 +67,17 @@ fn Runner.on_exit(edit self, worker: Size, ending: exec.RunResult, now: Monotoni
 // This is a function of its own so that `run`'s claim can name it.
 fn Runner.add_failed_teardown(edit self, reason: Str, output: Str) {
   @failed_teardowns.push(FailedTeardown { reason, output })
+}
+
+// What to blame if a child has ended too soon, or badly.
+fn fault_of(stop: Stop?, status: exec.ExitStatus) -> Fault {
+  claim result.outcome is :crashed | :hung
+
+  match stop {
+    some(:fault(fault)) => fault
+    some(:interrupt) => panic("no end counts after an interrupt")
+    none => Fault { outcome: :crashed, reason: describe(status) }
+  }
 }
 
 // Finishes the sentence "The child …".
