@@ -258,7 +258,7 @@ test "broken tests with no saved time don't keep shorter ones from running" {
 }
 
 test "a command that only works from its sixth start still runs every test" {
-  names = List.filled_by(6, at => "t{at}: 1s pass")
+  names = numbered(6, "1s pass")
   with_suite(names, () => {
     ran = run_command("-j1 --retries 0 -t list late5")
     expect ran.stdout.contains("6 passed, 0 failed, 0 flaky, 0 unrun") and ran.exit_code == 0
@@ -356,7 +356,7 @@ test "a test that no child begins is tried four times, however many workers ther
 
 test "a worker that gave up comes back while tests are waiting" {
   bad = List.filled_by(5, at => "bad{at}: unloadable")
-  good = List.filled_by(10, at => "t{at}: 10s pass")
+  good = numbered(10, "10s pass")
   with_suite(bad + good, () => {
     start = Clock.monotonic()
     expect run_command("-j2 -t list suite").stdout.contains("10 passed, 0 failed, 0 flaky, 5 unrun")
@@ -745,81 +745,99 @@ table Act            | word: Str   | outcome: Str {
   lying_and_hanging  | "lie-hang"  | "hung"
 }
 
-type Plans = List<(Act, Act)> where 1 <= it.size <= 6
+// How one generated test behaves. Its needs only matter in a run that has a resources file.
+data Plan { first: Act, second: Act, teardown: Teardown, needs_db: Bool, needs_ui: Bool }
+
+type Plans = List<Plan> where 1 <= it.size <= 6
 type FewJobs = Int where 1 <= it <= 3
 
-fn names_for(plans: [(Act, Act)]) -> List<Text> {
-  List.filled_by(plans.size, at => "t{at}: 1s {plans[at].0.word} {plans[at].1.word}")
+// Each test's name, which is its script, when every attempt takes this long.
+fn names_for(plans: [Plan], seconds: Size = 1) -> List<Text> {
+  List.filled_by(plans.size, at => {
+    Plan { first, second, teardown, needs_db, needs_ui } = plans[at]
+    tags = "+db".repeat(Int(needs_db)) + "+ui".repeat(Int(needs_ui))
+    "t{at}{tags}: {seconds}s {first.word} {second.word} {teardown.word}"
+  })
+}
+
+// The same tests, in children that all end well.
+fn with_tidy_teardowns(plans: [Plan]) -> List<Plan> {
+  plans.map(plan => Plan { ..plan, teardown: :tidy })
+}
+
+// The outcomes that the test's attempts should have.
+fn Plan.outcomes(self, has_retry: Bool = true) -> List<Text> {
+  if @first.outcome == "passed" or not has_retry {
+    [@first.outcome]
+  } else {
+    [@first.outcome, @second.outcome]
+  }
+}
+
+// The verdict that it should get, if it has one retry.
+fn Plan.verdict(self) -> Str {
+  if @first.outcome == "passed" {
+    "passed"
+  } else if @second.outcome == "passed" {
+    "flaky"
+  } else {
+    "failed"
+  }
+}
+
+// The outcomes that a JSON report gives the test at this position.
+fn reported_outcomes(report_json: Str, at: Size) -> List<Text> {
+  printed = json.parse(report_json)
+  printed.at("tests")
+    .item(at)
+    .at("attempts")
+    .items()
+    .map(attempt => "{attempt.at("outcome").text()}")
 }
 
 test "a test's entry depends on its own behavior alone, whatever runs beside it" (
   plans: Plans,
   jobs: FewJobs,
 ) {
-  names = names_for(plans)
+  names = names_for(with_tidy_teardowns(plans))
   with_suite(names, () => {
-    printed = json.parse(run_command("--json -j{jobs} --timeout 2s -t list suite").stdout)
+    ran = run_command("--json -j{jobs} --timeout 2s -t list suite")
+    printed = json.parse(ran.stdout)
     expect printed.at("tests").items().count() == plans.size
-    for at, (first, second) in plans {
+    for at, plan in plans {
       entry = printed.at("tests").item(at)
-      verdict = if first.outcome == "passed" {
-        "passed"
-      } else if second.outcome == "passed" {
-        "flaky"
-      } else {
-        "failed"
-      }
-
-      outcomes = if verdict == "passed" { "passed" } else { "{first.outcome} {second.outcome}" }
-      expect entry.at("name").text() == names[at] and entry.at("verdict").text() == verdict
-      expect entry.at("attempts").items().map(attempt => attempt.at("outcome").text()).join(" ")
-        == outcomes
+      expect entry.at("name").text() == names[at] and entry.at("verdict").text() == plan.verdict()
+      expect reported_outcomes(ran.stdout, at) == plan.outcomes()
 
       // Only a crash or a hang in another test's first attempt makes a bystander. With one worker,
       // that has to be an earlier test.
       is_bystander = entry.at("bystander").bool() == true
       others = if jobs == 1 { copy plans[..at] } else { plans[..at] + plans[at + 1..] }
       if is_bystander {
-        expect others.any(other => other.0.outcome is "crashed" | "hung")
+        expect others.any(other => other.first.outcome is "crashed" | "hung")
       }
 
-      if jobs == 1 and others.any(other => other.0 is :crashing | :hanging) { expect is_bystander }
+      if jobs == 1 and others.any(other => other.first is :crashing | :hanging) {
+        expect is_bystander
+      }
     }
-  })
-}
-
-type UntidyPlans = List<(Act, Act, Teardown)> where 1 <= it.size <= 5
-
-fn untidy_names_for(plans: [(Act, Act, Teardown)]) -> List<Text> {
-  List.filled_by(plans.size, at => {
-    (first, second, teardown) = plans[at]
-    "t{at}: 1s {first.word} {second.word} {teardown.word}"
   })
 }
 
 test "every failed teardown is listed and fails the run, and no test pays for it" (
-  plans: UntidyPlans,
+  plans: Plans,
   jobs: FewJobs,
   has_retry: Bool,
 ) {
-  names = untidy_names_for(plans)
+  names = names_for(plans)
   with_suite(names, () => {
     ran = run_command("--json -j{jobs} --retries {Int(has_retry)} --timeout 2s -t list suite")
     printed = json.parse(ran.stdout)
-    var has_all_passed = true
-    for at, (first, second, _) in plans {
-      outcomes: List<Str> = if first.outcome == "passed" or not has_retry {
-        [first.outcome]
-      } else {
-        [first.outcome, second.outcome]
-      }
-
-      attempts = printed.at("tests").item(at).at("attempts")
-      expect attempts.items().map(attempt => attempt.at("outcome").text()).join(" ")
-        == outcomes.join(" ")
-      if not outcomes.has("passed") { has_all_passed = false }
+    for at, plan in plans {
+      expect reported_outcomes(ran.stdout, at) == plan.outcomes(has_retry)
     }
 
+    has_all_passed = plans.all(plan => plan.outcomes(has_retry).has("passed"))
     confessed = read_file("confessed") else ""
     expect ran.exit_code == Int(not has_all_passed or confessed != "")
     expect ran.stdout.contains("failed_teardowns") == (confessed != "")
@@ -853,7 +871,7 @@ test "whenever a signal comes, each test is printed once, and none passes that w
   jobs: FewJobs,
   delay: Tenths,
 ) {
-  names = names_for(plans)
+  names = names_for(with_tidy_teardowns(plans))
   with_suite(names, () => {
     process = start_command("-j{jobs} --timeout 2s -t list suite")
     _ = tasks.sleep(100ms * delay)
@@ -862,7 +880,7 @@ test "whenever a signal comes, each test is printed once, and none passes that w
     printed = process.stdout()
     entries = printed.lines().filter(line => not line.starts_with(" "))
     expect entries.size == plans.size + 2  // A blank line and the summary follow them.
-    for at, (first, second) in plans {
+    for at, Plan { first, second, .. } in plans {
       expect entries[at][8..].starts_with(names[at])
       if entries[at].starts_with("passed") { expect first.outcome == "passed" }
       if entries[at].starts_with("flaky") { expect second.outcome == "passed" }
@@ -960,28 +978,17 @@ test "waiting counts in no timeout or time, and makes no bystander" {
   })
 }
 
-data SharingPlan { first: Act, second: Act, teardown: Teardown, needs_db: Bool, needs_ui: Bool }
-type SharingPlans = List<SharingPlan> where 3 <= it.size <= 5
+// With fewer tests, no limit of two could be passed.
+type CrowdedPlans = Plans where it.size >= 3
 
 test "whatever fails, crashes or hangs, no limit is passed and no attempt is lost" (
-  plans: SharingPlans,
+  plans: CrowdedPlans,
 ) {
   set_time_limit(120s)
-  names = List.filled_by(plans.size, at => {
-    SharingPlan { first, second, teardown, needs_db, needs_ui } = plans[at]
-    tags = "+db".repeat(Int(needs_db)) + "+ui".repeat(Int(needs_ui))
-    "t{at}{tags}: 0s {first.word} {second.word} {teardown.word}"
-  })
-
-  with_suite(names, () => {
+  with_suite(names_for(plans, seconds: 0), () => {
     write_file("needs", `{"db": {"tests": ["*+db*"]}, "ui": {"limit": 2, "tests": ["*+ui*"]}}`)
     ran = run_command("--json -j3 --timeout 2s --resources needs -t list holding")
-    printed = json.parse(ran.stdout)
-    for at, SharingPlan { first, second, .. } in plans {
-      attempts = printed.at("tests").item(at).at("attempts")
-      expect attempts.items().map(attempt => attempt.at("outcome").text()).join(" ")
-        == if first.outcome == "passed" { "passed" } else { "{first.outcome} {second.outcome}" }
-    }
+    for at, plan in plans { expect reported_outcomes(ran.stdout, at) == plan.outcomes() }
 
     var in_use = Map<Text, Text>()  // By worker.
     log = read_file("held") else panic("some test began")
@@ -1154,13 +1161,13 @@ fn aftermath_of(names: [Text], arguments: Str) -> Aftermath {
 }
 
 test "--live changes nothing but the order of the entries" (
-  plans: UntidyPlans,
+  plans: Plans,
   jobs: FewJobs,
   has_retry: Bool,
 ) {
   set_time_limit(120s)
   run_as_written()
-  names = untidy_names_for(plans)
+  names = names_for(plans)
   arguments = "-j{jobs} --retries {Int(has_retry)} --timeout 2s -t list suite"
   expect aftermath_of(names, "--live {arguments}") == aftermath_of(names, arguments)
 }
