@@ -2,6 +2,7 @@
 # However real children end once the runner has been sent an interrupt, no test and no teardown
 # fails. The runner is suspended, so that it learns of the interrupt and of their ends all at once.
 set -eu
+. "$(dirname "$0")/helpers.sh"
 
 # Takes what it says before the signal, and what it does on getting that.
 cat > worker.sh <<'END'
@@ -17,33 +18,28 @@ exit "${code-0}"
 END
 
 # Takes the signal, the exit code, the summary, and then the worker's arguments.
-check() {
-  signal=$1 expected_code=$2 summary=$3 code=0
+interrupt_and_expect() {
+  signal=$1 expected_code=$2 summary=$3
   shift 3
   : > pids
-  "$PROGRAM" -j3 -t list sh worker.sh "$@" > report 2> errors &
-  runner=$!
-  for _ in $(seq 400); do [ "$(wc -l < pids)" = 3 ] && break; sleep 0.05; done
+  start_runner -j3 -t list sh worker.sh "$@"
+  wait_until has_lines pids 3
   kill -STOP "$runner"
   kill "-$signal" "$runner"
   kill -USR1 $(cut -d ' ' -f 1 pids)
   sleep 0.1
   kill -CONT "$runner"
-  wait "$runner" 2> /dev/null || code=$?
-  if [ "$code: $(tail -n 1 report)" != "$expected_code: 3 tests: $summary" ]; then
-    echo "with SIG$signal and '$*', it exited with $code:"
-    cat report
-    exit 1
-  fi
+  wait_for_runner
+  (expect_summary "$expected_code" "3 tests: $summary") || fail "with SIG$signal and '$*'"
 }
 
 seq 3 > list
 unrun='0 passed, 0 failed, 0 flaky, 3 unrun'
 while read -r reaction; do
   for ending in 'TERM 143' 'HUP 129'; do
-    check $ending "$unrun" '' "$reaction"
-    check $ending "$unrun" start "$reaction"
-    check $ending '3 passed, 0 failed, 0 flaky, 0 unrun' 'start pass' "$reaction"
+    interrupt_and_expect $ending "$unrun" '' "$reaction"
+    interrupt_and_expect $ending "$unrun" start "$reaction"
+    interrupt_and_expect $ending '3 passed, 0 failed, 0 flaky, 0 unrun' 'start pass' "$reaction"
   done
 done <<'END'
 :
@@ -54,5 +50,5 @@ END
 
 # A worker may outlive its test, and say that it failed. That's no attempt, but overrules a pass.
 for said in start 'start pass'; do
-  check TERM 143 "$unrun" "$said" 'echo "##testdeal fail $name"'
+  interrupt_and_expect TERM 143 "$unrun" "$said" 'echo "##testdeal fail $name"'
 done

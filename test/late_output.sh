@@ -2,6 +2,7 @@
 # Whatever a child does, the report is the same if all that it says is held up for less than half a
 # second, and whether or not it leaves a process behind.
 set -eu
+. "$(dirname "$0")/helpers.sh"
 
 # Takes the delay, what it leaves running, and what it does in its first attempt.
 cat > worker.sh <<'END'
@@ -19,11 +20,11 @@ END
 # Takes the timeout, and then the worker's arguments. Prints the report and the exit code.
 report_for() (
   cd "$(mktemp -d run.XXXXXX)"
-  timeout=$1 code=0
+  timeout=$1
   shift
-  echo a | "$PROGRAM" --timeout "$timeout" -t - sh ../worker.sh "$@" > report 2> errors || code=$?
-  sed -E 's/(\(|after )[0-9.]+m?s/\10s/' report
-  echo "$code"
+  run_tests a --timeout "$timeout" sh ../worker.sh "$@"
+  untimed_report
+  cat code
 )
 
 while read -r act; do
@@ -37,7 +38,7 @@ while read -r act; do
     wait
   done
 
-  for got in got-*; do diff expected "$got" || { echo "$got differs for: $act"; exit 1; }; done
+  for got in got-*; do diff expected "$got" || fail "$got differs for: $act"; done
 done <<'END'
 :
 exit 0

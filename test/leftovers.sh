@@ -1,34 +1,19 @@
 #!/bin/sh
 # Runs real children that end while something that they started is still running.
 set -eu
+. "$(dirname "$0")/helpers.sh"
 
-# Takes the tests, the exit code and the options. Reads the expected report, whose times are all 0.
-check() {
-  tests=$1 expected_code=$2 code=0
-  shift 2
-  printf '%s\n' $tests | "$PROGRAM" -t - -j1 "$@" bash worker.sh > report 2> errors || code=$?
-  sed -E 's/(\(|after )[0-9.]+m?s/\10s/' report > untimed
-  diff - untimed
-  [ "$code" = "$expected_code" ] || { echo "exited with $code"; exit 1; }
-  rm -rf tried test-durations.json
-}
-
-# Takes what the worker does first, and what its first test does after its "start".
-write_worker() {
-  cat > worker.sh <<END
-$1
-while IFS= read -r name; do
-  echo "##testdeal start \$name"
-  if mkdir tried 2> /dev/null; then $2; fi
-  echo "##testdeal pass \$name"
-done
-END
+# Code for a worker, which does this during its first test only.
+at_first() {
+  echo "if mkdir tried 2> /dev/null; then $1; fi"
 }
 
 # A crash counts, though the child's output is still on its way through a filter.
-write_worker 'exec > >(tee -a log) 2>&1' 'kill -KILL $$'
+write_worker setup='exec > >(tee -a log) 2>&1' during="$(at_first 'kill -KILL $$')"
 for _ in $(seq 20); do
-  check a 1 --retries 0 <<'END'
+  forget_run
+  run_tests a -j1 --retries 0 bash worker.sh
+  expect_report 1 <<'END'
 failed  a
   attempt 1 crashed after 0s: the child was killed by signal 9
 
@@ -37,9 +22,10 @@ END
 done
 
 # So does a failure, with its output. This filter is slow to start, and the child doesn't wait.
-write_worker 'mkfifo pipe$$; { sleep .1; cat; } < pipe$$ & exec > pipe$$ 2>&1' \
-  'echo boom; echo "##testdeal fail $name"; exit 1'
-check a 0 <<'END'
+write_worker setup='mkfifo pipe$$; { sleep .1; cat; } < pipe$$ & exec > pipe$$ 2>&1' \
+  during="$(at_first 'echo boom; echo "##testdeal fail $name"; exit 1')"
+run_tests a -j1 bash worker.sh
+expect_report 0 <<'END'
 flaky   a
   attempt 1 failed after 0s
     | boom
@@ -49,18 +35,20 @@ flaky   a
 END
 
 # The wait for a process that won't finish is no hang, even if it's longer than the timeout.
-write_worker 'sleep 100 & echo $! > helper' :
-check 'a b' 0 --timeout 400ms <<'END'
+write_worker setup='sleep 100 & echo $! > helpers'
+run_tests 'a b' -j1 --timeout 400ms bash worker.sh
+expect_report 0 <<'END'
 passed  a  (0s)
 passed  b  (0s)
 
 2 tests: 2 passed, 0 failed, 0 flaky, 0 unrun
 END
-if kill -0 "$(cat helper)" 2> /dev/null; then echo "the helper was left running"; exit 1; fi
+expect_no_helpers
 
 # But a child that hasn't ended gets no more time than before.
-write_worker 'sleep 100 &' 'sleep 1.4'
-check a 1 --timeout 1s --retries 0 <<'END'
+write_worker setup='sleep 100 &' during="$(at_first 'sleep 1.4')"
+run_tests a -j1 --timeout 1s --retries 0 bash worker.sh
+expect_report 1 <<'END'
 failed  a
   attempt 1 hung after 0s: the child made no progress for 1s
 
@@ -68,10 +56,13 @@ failed  a
 END
 
 # Nor is that wait a part of the time of a test that crashed.
-write_worker 'sleep 100 &' 'exit 3'
-echo a | "$PROGRAM" --retries 0 -t - bash worker.sh > report && exit 1
+write_worker setup='sleep 100 &' during="$(at_first 'exit 3')"
+run_tests a --retries 0 bash worker.sh
+expect_code 1
 [ "$(tr -cd 0-9 < test-durations.json)" -lt 500 ]
 
 # A child that leaves nothing running causes no wait. Sixty waits would take 30 seconds.
-echo a | timeout 20 "$PROGRAM" --retries 59 -t - sh -c 'echo "##testdeal start a"' > report && exit 1
-grep -q '^  attempt 60 crashed' report
+echo a > list
+keep_code timeout 20 "$PROGRAM" --retries 59 -t list sh -c 'echo "##testdeal start a"' > report
+expect_code 1
+expect_line '^  attempt 60 crashed'

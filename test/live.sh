@@ -1,35 +1,24 @@
 #!/bin/sh
 # Runs --live into real files and pipes, whose readers may be slow or gone.
 set -eu
+. "$(dirname "$0")/helpers.sh"
 
-wait_until() {
-  for _ in $(seq 600); do "$@" 2> /dev/null && return; sleep 0.05; done
-  echo "gave up waiting for: $*" >&2
-  exit 1
-}
-
-# Takes the tests and the options, and leaves the exit code in the file "code".
+# Takes the tests and the options. The caller says where the output goes.
 run_live() {
-  tests=$1 code=0
+  tests=$1
   shift
-  printf '%s\n' $tests | "$PROGRAM" --live --retries 0 --timeout 40s -t - "$@" sh worker.sh || code=$?
-  echo "$code" > code
+  printf '%s\n' $tests \
+    | keep_code "$PROGRAM" --live --retries 0 --timeout 40s -t - "$@" sh worker.sh
 }
 
-# Takes the exit code. Reads the expected report, whose times are all 0.
-check() {
-  sed -E 's/(\(|after )[0-9.]+m?s/\10s/' report > untimed
-  diff - untimed
-  [ "$(cat code)" = "$1" ] || { echo "exited with $(cat code)"; exit 1; }
+# The next run's workers and readers wait for these files, so they mustn't be left over.
+expect_report_and_clear() {
+  expect_report "$1"
   rm report test-durations.json
 }
 
 # The test "after-x" only ends once the entry of x is in the report.
-cat > worker.sh <<'END'
-while IFS= read -r name; do
-  echo "##testdeal start $name"
-  result=pass
-  case $name in
+write_worker during='case $name in
     after-*) until grep -Eqs "^[a-z]+ +${name#after-}( |$)" report; do sleep 0.05; done ;;
     sums) echo "expected 3"; echo "got 4"; result=fail ;;
     long*) seq -f "$name %g" 5000; result=fail ;;
@@ -37,15 +26,12 @@ while IFS= read -r name; do
     db*) until grep -qs plain report; do sleep 0.05; done ;;
     leaks) echo "##testdeal pass $name"; read -r _; seq 2000; exit 23 ;;
     hangs) touch hanging; sleep 40 ;;
-  esac
-  echo "##testdeal $result $name"
-done
-END
+  esac'
 
 # Each entry reaches a file or a pipe while the run goes on.
 for sink in '> report' '| cat > report'; do
   eval "run_live 'after-after-sums after-sums sums' -j3 $sink"
-  check 1 <<'END'
+  expect_report_and_clear 1 <<'END'
 failed  sums
   attempt 1 failed after 0s
     | expected 3
@@ -61,7 +47,7 @@ done
 echo '{"db": {"tests": ["db*"]}}' > needs.json
 echo '{"milliseconds": {"db1": 500, "db2": 900, "plain": 100}}' > test-durations.json
 run_live 'db1 db2 plain' -j3 --resources needs.json > report
-check 0 <<'END'
+expect_report_and_clear 0 <<'END'
 passed  plain  (0s)
 passed  db2  (0s)
 passed  db1  (0s)
@@ -72,7 +58,7 @@ END
 # If the report can't be written, the run still finishes, and says so once.
 for sink in '> /dev/full' '| { exec <&-; touch gone; }'; do
   eval "{ [ -c /dev/stdout ] || wait_until test -e gone; run_live 'a slow1 slow2' -j1 2> errors; } $sink"
-  [ "$(cat code)" = 3 ]
+  expect_code 3
   [ "$(grep -c '^    "' test-durations.json)" = 3 ]
   [ "$(cut -d: -f1,2 errors)" = 'testdeal: the report is incomplete' ]
   rm test-durations.json
@@ -93,7 +79,7 @@ read_after_the_save() {
 
 # A reader that has stalled holds up neither the tests nor the save, and still gets whole entries.
 run_live 'long1 long2 long3 slow' -j1 | read_after_the_save
-{ long_entries; cat; } <<'END' | check 1
+{ long_entries; cat; } <<'END' | expect_report_and_clear 1
 passed  slow  (0s)
 
 4 tests: 1 passed, 3 failed, 0 flaky, 0 unrun
@@ -105,9 +91,9 @@ printf '%s\n' long1 long2 long3 hangs > list
   "$PROGRAM" --live --retries 0 -j1 -t list sh worker.sh 2> errors &
   wait_until test -e hanging
   kill -TERM $!
-  wait $! || echo $? > code
+  keep_code wait $!
 } | read_after_the_save
-{ long_entries; cat; } <<'END' | check 143
+{ long_entries; cat; } <<'END' | expect_report_and_clear 143
 unrun   hangs
 
 4 tests: 0 passed, 3 failed, 0 flaky, 1 unrun
@@ -121,5 +107,5 @@ for sink in '2>&1 | read_after_the_save' '> report 2>&1'; do
     echo 'testdeal: after its last test, a child exited with code 23'
     seq -f '    | %g' 2000
     printf 'passed  leaks  (0s)\n\n4 tests: 1 passed, 3 failed, 0 flaky, 0 unrun\n'
-  } | check 1
+  } | expect_report_and_clear 1
 done

@@ -1,34 +1,13 @@
 #!/bin/sh
 # Runs real children that end badly after their tests.
 set -eu
+. "$(dirname "$0")/helpers.sh"
 
-# Takes the tests, the exit code and the options. Reads the expected report, whose times are all 0.
-check() {
-  tests=$1 expected_code=$2 code=0
-  shift 2
-  printf '%s\n' $tests | "$PROGRAM" -t - "$@" sh worker.sh > report 2> errors || code=$?
-  sed -E 's/(\(|after )[0-9.]+m?s/\10s/; s/("milliseconds":)[0-9]+/\10/g' report > untimed
-  diff - untimed
-  [ "$code" = "$expected_code" ] || { echo "exited with $code"; exit 1; }
-  rm -rf tried-* test-durations.json
-}
+flaky='if mkdir "tried-$name" 2> /dev/null; then result=fail; fi'
 
-# Takes what the worker does to set $result for $name, and what it does once its input ends.
-write_worker() {
-  cat > worker.sh <<END
-while IFS= read -r name; do
-  $1
-  printf '##testdeal start %s\n##testdeal %s %s\n' "\$name" "\$result" "\$name"
-  last=\$name
-done
-$2
-END
-}
-
-flaky='if mkdir "tried-$name" 2> /dev/null; then result=fail; else result=pass; fi'
-
-write_worker result=pass 'echo "LeakSanitizer: 64 bytes leaked"; exit 23'
-check 'a b' 1 -j1 <<'END'
+write_worker teardown='echo "LeakSanitizer: 64 bytes leaked"; exit 23'
+run_tests 'a b' -j1 sh worker.sh
+expect_report 1 <<'END'
 passed  a  (0s)
 passed  b  (0s)
 teardown failed: the child exited with code 23
@@ -38,8 +17,9 @@ teardown failed: the child exited with code 23
 END
 grep -q 'after its last test, a child exited with code 23' errors
 
-write_worker result=pass 'echo "closing $last"; [ "$last" = a ] && exec sleep 60; kill -KILL $$'
-tr -d '\n' <<'END' | { cat; echo; } | check 'a b' 1 -j2 --timeout 3s --json
+write_worker teardown='echo "closing $last"; [ "$last" = a ] && exec sleep 60; kill -KILL $$'
+run_tests 'a b' -j2 --timeout 3s --json sh worker.sh
+tr -d '\n' <<'END' | { cat; echo; } | expect_report 1
 {"tests":[{"name":"a","verdict":"passed","bystander":false,"attempts":[
 {"outcome":"passed","milliseconds":0,"output":""}]},
 {"name":"b","verdict":"passed","bystander":false,"attempts":[
@@ -49,8 +29,9 @@ tr -d '\n' <<'END' | { cat; echo; } | check 'a b' 1 -j2 --timeout 3s --json
 END
 
 # Many frameworks exit with 1 if a test failed.
-write_worker "$flaky" '[ "$result" = pass ]'
-check a 0 -j1 <<'END'
+write_worker before="$flaky" teardown='[ "$result" = pass ]'
+run_tests a -j1 sh worker.sh
+expect_report 0 <<'END'
 flaky   a
   attempt 1 failed after 0s
   attempt 2 passed after 0s
@@ -58,8 +39,9 @@ flaky   a
 1 test: 0 passed, 0 failed, 1 flaky, 0 unrun
 END
 
-write_worker "$flaky" 'exit 3'
-check a 1 -j1 <<'END'
+write_worker before="$flaky" teardown='exit 3'
+run_tests a -j1 sh worker.sh
+expect_report 1 <<'END'
 flaky   a
   attempt 1 failed after 0s
   attempt 2 passed after 0s
@@ -69,8 +51,9 @@ teardown failed: the child exited with code 3
 END
 
 # This child ends before its input is closed.
-write_worker '[ "$name" = b ] && mkdir tried-b 2> /dev/null && exit 1; result=pass' ''
-check 'a b' 0 -j1 <<'END'
+write_worker before='[ "$name" = b ] && mkdir tried-b 2> /dev/null && exit 1'
+run_tests 'a b' -j1 sh worker.sh
+expect_report 0 <<'END'
 passed  a  (0s)
 passed  b  (0s)  [bystander]
 
@@ -78,7 +61,8 @@ passed  b  (0s)  [bystander]
 END
 
 # Only the end of a teardown's output is kept.
-write_worker result=pass 'seq 1000000; exit 1'
-echo a | "$PROGRAM" -t - sh worker.sh > report 2> errors && exit 1
+write_worker teardown='seq 1000000; exit 1'
+run_tests a sh worker.sh
+expect_code 1
 grep -A1 '^teardown failed' report | grep -q '^    | \[6823360 earlier bytes left out\]$'
-grep -q '^    | 1000000$' report
+expect_line '^    | 1000000$'
