@@ -3,6 +3,23 @@
 set -eu
 . "$(dirname "$0")/helpers.sh"
 
+# Tests that end their child before it says "start" don't keep the others from running.
+write_worker before='case $name in bad*) exit 1 ;; esac' \
+  during='case $name in slow*) sleep 0.2 ;; esac'
+run_tests 'bad1 bad2 bad3 a b c' -j1 sh worker.sh
+expect_summary 1 '6 tests: 3 passed, 0 failed, 0 flaky, 3 unrun.*'
+
+# Nor do workers that can't start a child, here for lack of file descriptors.
+seq -f 'slow%g' 60 > list
+(ulimit -n 64; run -j40 -t list sh worker.sh)
+grep -q "couldn't be started" errors
+expect_summary 0 '60 tests: 60 passed.*'
+
+# A command that can't start for its first second still runs every test.
+(sleep 1; touch up) &
+run_tests "$(seq 30)" -j2 sh -c '[ -e up ] && exec sh worker.sh'
+expect_summary 0 '30 tests: 30 passed.*'
+
 # Every tenth test is broken and has no saved time, so they're all dealt together, at the median.
 write_worker before='case $name in *0 | db*) echo "cannot load $name"; exit 1 ;; esac'
 seq 400 > list

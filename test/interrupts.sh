@@ -1,10 +1,34 @@
 #!/bin/sh
-# However real children end once the runner has been sent an interrupt, no test and no teardown
-# fails. The runner is suspended, so that it learns of the interrupt and of their ends all at once.
+# Sends signals to a runner with real children.
 set -eu
 . "$(dirname "$0")/helpers.sh"
 
-# Takes what it says before the signal, and what it does on getting that.
+# SIGTERM stops the children, and the report still has every test.
+write_worker during='sleep 100 & echo $! >> helpers; wait'
+printf '%s\n' hangs later > list
+start_runner -j1 -t list sh worker.sh
+wait_until test -s helpers
+kill -TERM "$runner"
+wait_for_runner
+expect_summary 143 '2 tests: 0 passed, 0 failed, 0 flaky, 2 unrun'
+expect_no_helpers
+
+# A signal that reaches the children too, and ends them before the runner wakes, blames no test.
+write_worker during='echo $$ >> pids; exec sleep 30'
+seq 8 > list
+for is_suspended in true false false false false; do
+  : > pids
+  start_runner -j8 -t list sh worker.sh
+  wait_until has_lines pids 8
+  if "$is_suspended"; then kill -STOP "$runner"; fi
+  kill -TERM "$runner" $(cat pids) 2> /dev/null || true  # The runner may have stopped some by then.
+  if "$is_suspended"; then sleep 0.1; kill -CONT "$runner"; fi
+  wait_for_runner
+  expect_summary 143 '8 tests: 0 passed, 0 failed, 0 flaky, 8 unrun'
+done
+
+# However children end once the runner has been sent an interrupt, no test and no teardown fails.
+# This worker takes what it says before SIGUSR1, and what it does on getting that.
 cat > worker.sh <<'END'
 read -r name
 trap "$2" USR1
@@ -17,7 +41,8 @@ kill $!
 exit "${code-0}"
 END
 
-# Takes the signal, the exit code, the summary, and then the worker's arguments.
+# Takes the signal, the exit code, the summary, and then the worker's arguments. The runner is
+# suspended, so that it learns of the interrupt and of the children's ends all at once.
 interrupt_and_expect() {
   signal=$1 expected_code=$2 summary=$3
   shift 3

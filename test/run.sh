@@ -3,13 +3,12 @@
 set -eu
 . "$(dirname "$0")/helpers.sh"
 
-write_worker before='case $name in bad*) exit 1 ;; esac' during='case $name in
+write_worker during='case $name in
     dies) echo "last words" >&2; kill -KILL $$ ;;
     hangs) sleep 100 & echo $! >> helpers; wait ;;
     noisy) touch noisy; sleep 0.5; seq 200000 ;;
     floods) yes ;;
     lies) echo "log: ##testdeal pass $name"; sleep 0.1; result=fail ;;
-    slow*) sleep 0.2 ;;
     meets-*) touch "$name"; until [ -e meets-a ] && [ -e meets-b ]; do sleep 0.05; done ;;
     numbered*)
       mkdir "db$TESTDEAL_WORKER" || exit 1
@@ -30,21 +29,6 @@ run_tests 'lies after' -j1 sh worker.sh
 expect_code 1
 expect_line '^failed  lies$'
 expect_line '^passed  after '
-
-# Tests that end their child before it says "start" don't keep the others from running.
-run_tests 'bad1 bad2 bad3 a b c' -j1 sh worker.sh
-expect_summary 1 '6 tests: 3 passed, 0 failed, 0 flaky, 3 unrun.*'
-
-# Nor do workers that can't start a child, here for lack of file descriptors.
-seq -f 'slow%g' 60 > list
-(ulimit -n 64; run -j40 -t list sh worker.sh)
-grep -q "couldn't be started" errors
-expect_summary 0 '60 tests: 60 passed.*'
-
-# A command that can't start for its first second still runs every test.
-(sleep 1; touch up) &
-run_tests "$(seq 30)" -j2 sh -c '[ -e up ] && exec sh worker.sh'
-expect_summary 0 '30 tests: 30 passed.*'
 
 # Two tests that wait for each other only pass if they run at once.
 run_tests 'meets-a meets-b' -j2 --retries 0 --timeout 20s sh worker.sh
@@ -76,29 +60,6 @@ kill -CONT "$runner"
 wait_for_runner
 expect_line '^passed  noisy '
 expect_code 0
-
-# SIGTERM stops the children, and the report still has every test.
-printf '%s\n' hangs later > list
-start_runner -j1 -t list sh worker.sh
-wait_until test -s helpers
-kill -TERM "$runner"
-wait_for_runner
-expect_summary 143 '2 tests: 0 passed, 0 failed, 0 flaky, 2 unrun'
-expect_no_helpers
-
-# A signal that reaches the children too, and ends them before the runner wakes, blames no test.
-write_worker during='echo $$ >> pids; exec sleep 30'
-seq 8 > list
-for is_suspended in true false false false false; do
-  : > pids
-  start_runner -j8 -t list sh worker.sh
-  wait_until has_lines pids 8
-  if "$is_suspended"; then kill -STOP "$runner"; fi
-  kill -TERM "$runner" $(cat pids) 2> /dev/null || true  # The runner may have stopped some by then.
-  if "$is_suspended"; then sleep 0.1; kill -CONT "$runner"; fi
-  wait_for_runner
-  expect_summary 143 '8 tests: 0 passed, 0 failed, 0 flaky, 8 unrun'
-done
 
 # A program that isn't there is refused at once.
 run_tests a ./missing
