@@ -71,8 +71,6 @@ fn Runner.add_failed_teardown(edit self, reason: Str, output: Str) {
 
 // What to blame if a child has ended too soon, or badly.
 fn fault_of(stop: Stop?, status: exec.ExitStatus) -> Fault {
-  claim result.outcome is :crashed | :hung
-
   match stop {
     some(:fault(fault)) => fault
     some(:interrupt) => panic("no end counts after an interrupt")
