@@ -171,7 +171,7 @@ Many of the proofs are about the *schedule*, which is testdeal's record of which
 | **A test only passes if a `pass` with its name was read,** though a test can imitate one. A `fail` overrules it until the child begins another test, ends or is being stopped. If the child crashes or hangs in that time, the pass counts only if it began its line. | Picking the messages out of a child's output, and which passes an interrupt keeps. |
 | **A crash or a hang costs one attempt of the test that had begun,** and none of any other. Each attempt goes to the test that made it, and none is dropped. | The half second for what a child started, and the messages that arrive in it. |
 | **A child's end only counts if testdeal then asks for an interrupt and finds none.** | That asking finds every signal that was sent, and that a `fail` after one is no attempt. |
-| **A failed teardown is recorded exactly when** a dismissed child, in which every test passed, ends badly, and that end counts. It adds no attempt, and reaches the report's data. So a crash between two tests isn't one, and the run can still exit with 0. | Their order and text, and that they change no saved time. |
+| **A failed teardown is recorded exactly when** a dismissed child, in which every test passed, ends badly, and that end counts. It adds no attempt, and the report's data has as many as were recorded. So a crash between two tests isn't one, and the run can still exit with 0. | Their order and text, and that they change no saved time. |
 | **The bystanders are exactly** the tests that hadn't begun, and that a lost child had been sent or had in its batch. A retry's child has no batch. The mark reaches the report's data. | Which batch a test is in. |
 
 ### Sharing out the tests
